@@ -1,0 +1,12 @@
+// The kinds of text that people write, and their limits.
+import unicode
+
+// A name, an address or the summary of a fact.
+pub type Line = Text where is_written(it, 500), "must have 1 to 500 characters, and not be blank"
+
+fn is_written(text: Str, max_chars: Int) -> Bool {
+  text.char_count() <= max_chars and not unicode.trim(text).is_empty()
+}
+
+expect is_written("Zürich", 6) and not is_written("Zürich", 5)
+expect not is_written("", 6) and not is_written(" \n\u{a0}", 6)
