@@ -4,6 +4,10 @@ import unicode
 // A name, an address or the summary of a fact.
 pub type Line = Text where is_written(it, 500), "must have 1 to 500 characters, and not be blank"
 
+// What a section says in one language.
+pub type Prose = Text
+  where is_written(it, 10_000), "must have 1 to 10,000 characters, and not be blank"
+
 fn is_written(text: Str, max_chars: Int) -> Bool {
   text.char_count() <= max_chars and not unicode.trim(text).is_empty()
 }

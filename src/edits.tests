@@ -1,0 +1,14 @@
+// Short ways for tests to edit a section. Each starts from the latest text, and returns the edit's
+// number.
+import ./languages { Language }
+import ./sections { Change, Edit, NewFact, Section }
+
+pub fn make(edit section: Section, language: Language, change: Change) -> Int {
+  text = "{language} text {section.last_edit + 1}"
+  section.apply(Edit { language, base: section.revision(language), text, change })
+  section.last_edit
+}
+
+pub fn state_fact(edit section: Section, language: Language) -> Int {
+  make(edit section, language, :fact(NewFact { summary: "news" }))
+}

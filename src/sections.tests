@@ -1,0 +1,46 @@
+import ./edits { make, state_fact }
+
+fn current(section: Section) -> List<Language> {
+  Language.all.filter(language => section.is_current(language))
+}
+
+expect current(Section {}).is_empty()
+
+test "a fact may begin in any language, and the other three then lack it" {
+  origin = each(Language.all)
+  var section = Section {}
+  fact = state_fact(edit section, origin)
+  expect current(section) == [origin]
+  expect Language.all.count(language => section.lacking(language) == [fact]) == 3
+}
+
+test "a wording fix makes no version stale, and none current" {
+  var section = Section {}
+  german = state_fact(edit section, :de)
+  _ = make(edit section, :de, :wording)
+  expect current(section) == [:de]
+
+  french = state_fact(edit section, :fr)
+  _ = make(edit section, :fr, :wording)
+  expect section.lacking(:de) == [french] and section.lacking(:fr) == [german]
+}
+
+test "a version's first text can't be a wording fix" {
+  var section = Section {}
+  _ = state_fact(edit section, :de)
+  expect make(edit section, :rm, :wording) fails :no_text
+}
+
+test "an edit that didn't start from the latest text is refused" {
+  var section = Section {}
+  _ = state_fact(edit section, :it)
+  _ = make(edit section, :it, :wording)
+  late = Edit { language: :it, base: each(-1, 0, 1, 3), text: "tardi", change: :wording }
+  expect section.apply(late) fails :stale_base
+}
+
+test "a section has at most 200 standing facts" {
+  var section = Section {}
+  for _ in 0..200 { _ = state_fact(edit section, :de) }
+  expect state_fact(edit section, :de) fails :too_many_facts
+}
