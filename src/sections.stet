@@ -12,20 +12,39 @@ pub const max_standing_facts = 200
 // `base` is the revision of the version that the editor started from, or 0 if it had no text.
 pub data Edit { language: Language, base: Int, text: Prose, change: Change }
 
-pub type Change = fact(NewFact) | wording
+pub type Change = fact(NewFact) | wording | translation(Translation)
 
 pub data NewFact { summary: Line }
 
-pub type Refusal = stale_base | no_text | too_many_facts
+// The translator read this revision of the source, and carried over just these facts.
+pub data Translation { source: Language, source_revision: Int, facts: List<Int> }
+
+pub type Refusal =
+  | stale_base
+  | no_text
+  | too_many_facts
+  | no_facts
+  | not_standing
+  | already_included
+  | not_in_source
 
 pub data Version { revision: Int, text: Prose }
 
-// Whether a version includes a fact. `since` is its first revision that did.
-pub type Coverage = included(since: Int) | lacking
+// Whether a version includes a fact. `since` is its first revision that did, and `hops` is how many
+// translations the fact went through to get there.
+pub type Coverage = included(since: Int, hops: Int) | lacking
 
 pub data Fact { summary: Line, origin: Language, coverage: PerLanguage<Coverage> }
 
-pub fn Fact.is_in(self, language: Language) -> Bool { @coverage.at(language) is :included(_) }
+pub fn Fact.is_in(self, language: Language) -> Bool { @coverage.at(language) is :included(_, _) }
+
+pub fn Fact.hops_to(self, language: Language) -> Int? {
+  if @coverage.at(language) is :included(_, hops) { hops } else { none }
+}
+
+fn Fact.was_in(self, language: Language, revision: Int) -> Bool {
+  @coverage.at(language) is :included(since, _) and since <= revision
+}
 
 // `facts` has the standing facts by number, oldest first.
 pub type Section {
@@ -45,8 +64,20 @@ pub type Section {
 // Returns 0 if the language has no text yet.
 pub fn Section.revision(self, language: Language) -> Int { @versions.at(language)?.revision else 0 }
 
+// The first revision of a version that included this standing fact, if any has.
+spec fn credited_since(facts: Map<Int, Fact>, language: Language, number: Int) -> Int? {
+  fact = try facts.get(number)
+  if fact.coverage.at(language) is :included(since, _) { since } else { none }
+}
+
 pub spec fn Section.includes(self, language: Language, number: Int) -> Bool {
-  @facts.get(number) is some(fact) and fact.coverage.at(language) is :included(_)
+  credited_since(@facts, language, number) is not none
+}
+
+// Whether the source included this fact by the revision that the translator read.
+spec fn Section.source_has(self, translation: Translation, number: Int) -> Bool {
+  credited_since(@facts, translation.source, number) is some(since)
+    and since <= translation.source_revision
 }
 
 pub spec fn Section.lacks(self, language: Language, number: Int) -> Bool {
@@ -94,11 +125,44 @@ pub fn Section.apply(edit self, new: Edit) {
     succeeds
   }
 
+  // Only a new fact makes work, so a translation sends nothing back.
+  claim if new.change is not :fact(_) {
+    every language: Language {
+      every number: Int {
+        if @lacks(language, number) { (old self).lacks(language, number) }
+      }
+    }
+  }
+
+  // A translation is accepted just if it names facts that its source had and its target lacks.
+  claim if new.change is :translation(translation)
+      and new.base == (old self).revision(new.language) {
+    succeeds
+      == (not translation.facts.is_empty() and every number in translation.facts {
+        (old self).lacks(new.language, number) and (old self).source_has(translation, number)
+      })
+  }
+
+  // It credits its own language with those facts, and changes no other credit.
+  claim if succeeds and new.change is :translation(translation) {
+    every language: Language {
+      every number: Int {
+        credited_since(@facts, language, number)
+          == if language == new.language and translation.facts.has(number) {
+            some(@last_edit)
+          } else {
+            credited_since(old @facts, language, number)
+          }
+      }
+    }
+  }
+
   if new.base != @revision(new.language) { fail Refusal.stale_base }
   number = @last_edit + 1
   match new.change {
     :fact(fact) => add_fact(edit @facts, number, new.language, fact)
     :wording => if @versions.at(new.language) is none { fail Refusal.no_text }
+    :translation(translation) => translate(edit @facts, number, new.language, translation)
   }
 
   @last_edit = number
@@ -108,7 +172,66 @@ pub fn Section.apply(edit self, new: Edit) {
 fn add_fact(edit facts: Map<Int, Fact>, number: Int, origin: Language, new: NewFact) {
   if facts.size >= max_standing_facts { fail Refusal.too_many_facts }
 
-  coverage =
-    per_language(language => if language == origin { Coverage.included(number) } else { :lacking })
+  coverage = per_language(language => if language == origin {
+    Coverage.included(number, 0)
+  } else {
+    :lacking
+  })
+
   facts[number] = Fact { summary: new.summary, origin, coverage }
+}
+
+fn translate(
+  edit facts: Map<Int, Fact>,
+  revision: Int,
+  target: Language,
+  translation: Translation,
+) {
+  claim if fails { identical(facts, old facts) }
+  claim succeeds
+    == (not translation.facts.is_empty() and every number in translation.facts {
+      (old facts).get(number) is some(fact)
+        and not fact.is_in(target)
+        and fact.was_in(translation.source, translation.source_revision)
+    })
+
+  claim every number: Int { facts.has(number) == (old facts).has(number) }
+  claim every number, fact in facts { fact.origin == (old facts)[number].origin }
+  claim if succeeds {
+    every language: Language {
+      every number: Int {
+        credited_since(facts, language, number)
+          == if language == target and translation.facts.has(number) {
+            some(revision)
+          } else {
+            credited_since(old facts, language, number)
+          }
+      }
+    }
+  }
+
+  if translation.facts.is_empty() { fail Refusal.no_facts }
+  for number in translation.facts {
+    fact = facts.get(number) else fail Refusal.not_standing
+    if fact.is_in(target) { fail Refusal.already_included }
+    if not fact.was_in(translation.source, translation.source_revision) {
+      fail Refusal.not_in_source
+    }
+  }
+
+  for done, number in translation.facts {
+    invariant every language: Language {
+      every other: Int {
+        credited_since(facts, language, other)
+          == if language == target and translation.facts[..done].has(other) {
+            some(revision)
+          } else {
+            credited_since(old facts, language, other)
+          }
+      }
+    }
+
+    hops = facts[number].hops_to(translation.source) else panic("the source includes each fact")
+    facts[number].coverage.at(target) = :included(revision, hops + 1)
+  }
 }

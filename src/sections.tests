@@ -1,4 +1,4 @@
-import ./edits { make, state_fact }
+import ./edits { carry, make, state_fact }
 
 fn current(section: Section) -> List<Language> {
   Language.all.filter(language => section.is_current(language))
@@ -43,4 +43,38 @@ test "a section has at most 200 standing facts" {
   var section = Section {}
   for _ in 0..200 { _ = state_fact(edit section, :de) }
   expect state_fact(edit section, :de) fails :too_many_facts
+}
+
+test "a fact is followed through translations of translations, and never comes back" {
+  var section = Section {}
+  fact = state_fact(edit section, :rm)
+  _ = carry(edit section, :rm, :de, [fact])
+  _ = carry(edit section, :de, :fr, [fact])
+  _ = carry(edit section, :fr, :it, [fact])
+  expect current(section) == [:de, :fr, :it, :rm]
+  expect section.facts[fact].hops_to(:it) == 3
+  expect carry(edit section, :it, :rm, [fact]) fails :already_included
+
+  _ = make(edit section, each(Language.all), :wording)
+  expect current(section) == [:de, :fr, :it, :rm]
+}
+
+test "a translation carries only the facts that it names" {
+  var section = Section {}
+  (first, second) = (state_fact(edit section, :de), state_fact(edit section, :de))
+  _ = carry(edit section, :de, :fr, [second])
+  expect section.lacking(:fr) == [first]
+  expect carry(edit section, :fr, :it, [second, first]) fails :not_in_source
+  expect carry(edit section, :de, :it, []) fails :no_facts
+  expect carry(edit section, :de, :it, [99]) fails :not_standing
+  expect section.lacking(:it) == [first, second]
+}
+
+test "a fact that arrives while the translator works stays outstanding" {
+  var section = Section {}
+  (first, second) = (state_fact(edit section, :de), state_fact(edit section, :de))
+  both = Translation { source: :de, source_revision: first, facts: [first, second] }
+  expect make(edit section, :fr, :translation(both)) fails :not_in_source
+  _ = make(edit section, :fr, :translation(Translation { ..both, facts: [first] }))
+  expect section.lacking(:fr) == [second]
 }
