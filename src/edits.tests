@@ -9,8 +9,8 @@ pub fn make(edit section: Section, language: Language, change: Change) -> Int {
   section.last_edit
 }
 
-pub fn state_fact(edit section: Section, language: Language) -> Int {
-  make(edit section, language, :fact(NewFact { summary: "news" }))
+pub fn state_fact(edit section: Section, language: Language, replaces: List<Int> = []) -> Int {
+  make(edit section, language, :fact(NewFact { summary: "news", replaces }))
 }
 
 pub fn carry(edit section: Section, source: Language, target: Language, facts: List<Int>) -> Int {

@@ -14,7 +14,8 @@ pub data Edit { language: Language, base: Int, text: Prose, change: Change }
 
 pub type Change = fact(NewFact) | wording | translation(Translation)
 
-pub data NewFact { summary: Line }
+// A fact stands until a later one replaces it.
+pub data NewFact { summary: Line, replaces: List<Int> = [] }
 
 // The translator read this revision of the source, and carried over just these facts.
 pub data Translation { source: Language, source_revision: Int, facts: List<Int> }
@@ -31,8 +32,9 @@ pub type Refusal =
 pub data Version { revision: Int, text: Prose }
 
 // Whether a version includes a fact. `since` is its first revision that did, and `hops` is how many
-// translations the fact went through to get there.
-pub type Coverage = included(since: Int, hops: Int) | lacking
+// translations the fact went through to get there. `outdated` has the older facts that the version
+// still states, and has to drop when it takes this one in.
+pub type Coverage = included(since: Int, hops: Int) | lacking(outdated: List<Int>)
 
 pub data Fact { summary: Line, origin: Language, coverage: PerLanguage<Coverage> }
 
@@ -116,7 +118,19 @@ pub fn Section.apply(edit self, new: Edit) {
 
   // A new fact is work for exactly the other three languages.
   claim if succeeds and new.change is :fact(_) {
-    every language: Language { @lacks(language, @last_edit) == (language != new.language) }
+    credited_since(@facts, new.language, @last_edit) == @last_edit
+      and every language: Language { @lacks(language, @last_edit) == (language != new.language) }
+  }
+
+  // It ends just the facts that it replaces, and changes no credit for the others.
+  claim if succeeds and new.change is :fact(fact) {
+    every number, earlier in old @facts {
+      @facts.get(number) == if fact.replaces.has(number) { none } else { some(earlier) }
+    }
+  }
+
+  claim if new.change is not :fact(_) {
+    every number: Int { @facts.has(number) == (old @facts).has(number) }
   }
 
   // Any text's wording can be fixed, and that changes nothing about what any version lacks.
@@ -170,15 +184,32 @@ pub fn Section.apply(edit self, new: Edit) {
 }
 
 fn add_fact(edit facts: Map<Int, Fact>, number: Int, origin: Language, new: NewFact) {
-  if facts.size >= max_standing_facts { fail Refusal.too_many_facts }
+  if not new.replaces.all(other => facts.has(other)) { fail Refusal.not_standing }
+  if new.replaces.is_empty() and facts.size >= max_standing_facts { fail Refusal.too_many_facts }
 
-  coverage = per_language(language => if language == origin {
-    Coverage.included(number, 0)
-  } else {
-    :lacking
+  coverage = per_language(language => {
+    if language == origin { return Coverage.included(number, 0) }
+    :lacking(still_stated(facts, new.replaces, language))
   })
 
+  facts.retain((other, _) => not new.replaces.has(other))
   facts[number] = Fact { summary: new.summary, origin, coverage }
+}
+
+// Returns what a version says that's no longer true once these facts are replaced. If it never got
+// one of them, it still states whatever that one replaced.
+fn still_stated(facts: Map<Int, Fact>, replaced: [Int], language: Language) -> List<Int> {
+  var stated = List<Int>()
+  for number, fact in facts {
+    if not replaced.has(number) { continue }
+    match fact.coverage.at(language) {
+      :included(_, _) => stated.push(number)
+      :lacking(outdated) => stated.extend(outdated)
+    }
+  }
+
+  stated.sort()
+  stated
 }
 
 fn translate(

@@ -39,10 +39,11 @@ test "an edit that didn't start from the latest text is refused" {
   expect section.apply(late) fails :stale_base
 }
 
-test "a section has at most 200 standing facts" {
+test "a section has at most 200 standing facts, and can still be corrected then" {
   var section = Section {}
   for _ in 0..200 { _ = state_fact(edit section, :de) }
   expect state_fact(edit section, :de) fails :too_many_facts
+  expect state_fact(edit section, :de, replaces: [7]) == 201
 }
 
 test "a fact is followed through translations of translations, and never comes back" {
@@ -77,4 +78,28 @@ test "a fact that arrives while the translator works stays outstanding" {
   expect make(edit section, :fr, :translation(both)) fails :not_in_source
   _ = make(edit section, :fr, :translation(Translation { ..both, facts: [first] }))
   expect section.lacking(:fr) == [second]
+}
+
+test "a replaced fact is no longer work, and can't be translated or replaced again" {
+  var section = Section {}
+  first = state_fact(edit section, :de)
+  _ = carry(edit section, :de, :fr, [first])
+  second = state_fact(edit section, :fr, replaces: [first])
+  expect current(section) == [:fr]
+  expect section.lacking(:de) == [second] and section.lacking(:it) == [second]
+  expect carry(edit section, :de, :it, [first]) fails :not_standing
+  expect state_fact(edit section, :de, replaces: [first]) fails :not_standing
+
+  _ = carry(edit section, :fr, :it, [second])
+  expect current(section) == [:fr, :it]
+}
+
+test "a version that missed a correction is still told what it has to drop" {
+  var section = Section {}
+  first = state_fact(edit section, :de)
+  _ = carry(edit section, :de, :fr, [first])
+  second = state_fact(edit section, :de, replaces: [first, first])
+  third = state_fact(edit section, :de, replaces: [second])
+  expect section.facts[third].coverage.fr == :lacking([first])
+  expect section.facts[third].coverage.rm == :lacking([])
 }
