@@ -28,6 +28,7 @@ pub type Refusal =
   | not_standing
   | already_included
   | not_in_source
+  | no_conflict
 
 pub data Version { revision: Int, text: Prose }
 
@@ -36,12 +37,23 @@ pub data Version { revision: Int, text: Prose }
 // still states, and has to drop when it takes this one in.
 pub type Coverage = included(since: Int, hops: Int) | lacking(outdated: List<Int>)
 
-pub data Fact { summary: Line, origin: Language, coverage: PerLanguage<Coverage> }
+// `unaware_of` has the earlier facts that the author's version lacked, less those that staff have
+// since found compatible. Each is a conflict for as long as it stands.
+pub data Fact {
+  summary: Line,
+  origin: Language,
+  coverage: PerLanguage<Coverage>,
+  unaware_of: List<Int>,
+}
 
 pub fn Fact.is_in(self, language: Language) -> Bool { @coverage.at(language) is :included(_, _) }
 
 pub fn Fact.hops_to(self, language: Language) -> Int? {
   if @coverage.at(language) is :included(_, hops) { hops } else { none }
+}
+
+pub fn Fact.outdated_in(self, language: Language) -> List<Int> {
+  if @coverage.at(language) is :lacking(outdated) { outdated } else { [] }
 }
 
 fn Fact.was_in(self, language: Language, revision: Int) -> Bool {
@@ -101,6 +113,66 @@ pub fn Section.is_current(self, language: Language) -> Bool {
   @versions.at(language) is not none and @facts.all((_, fact) => fact.is_in(language))
 }
 
+pub spec fn Section.in_conflict(self, earlier: Int, later: Int) -> Bool {
+  @facts.has(earlier) and @facts.get(later) is some(fact) and fact.unaware_of.has(earlier)
+}
+
+// Returns the earlier facts that this one is in conflict with.
+pub fn Section.conflicts_of(self, later: Int) -> List<Int> {
+  require @facts.has(later)
+  claim every earlier: Int { result.has(earlier) == @in_conflict(earlier, later) }
+
+  @facts[later].unaware_of.filter(earlier => @facts.has(earlier))
+}
+
+pub fn Section.is_disputed(self) -> Bool {
+  claim every earlier: Int {
+    every later: Int {
+      if @in_conflict(earlier, later) { result }
+    }
+  }
+
+  @facts.any((number, _) => not @conflicts_of(number).is_empty())
+}
+
+// Settles the conflicts among these facts, which staff have found to be all true together.
+pub fn Section.reconcile(edit self, compatible: [Int]) {
+  claim if fails { identical(self, old self) }
+  claim if succeeds {
+    every earlier: Int {
+      every later: Int {
+        @in_conflict(earlier, later)
+          == ((old self).in_conflict(earlier, later)
+            and not (compatible.has(earlier) and compatible.has(later)))
+      }
+    }
+  }
+
+  // That does nobody's translation for them, and makes no work either.
+  claim every language: Language {
+    every number: Int {
+      @lacks(language, number) == (old self).lacks(language, number)
+    }
+  }
+
+  if not compatible.all(number => @facts.has(number)) { fail Refusal.not_standing }
+  if not compatible.any(later => @conflicts_of(later).any(earlier => compatible.has(earlier))) {
+    fail Refusal.no_conflict
+  }
+
+  for done, number in compatible {
+    invariant every earlier: Int {
+      every later: Int {
+        @in_conflict(earlier, later)
+          == ((old self).in_conflict(earlier, later)
+            and not (compatible.has(earlier) and compatible[..done].has(later)))
+      }
+    }
+
+    @facts[number].unaware_of.retain(earlier => not compatible.has(earlier))
+  }
+}
+
 // Makes the edit, whose number is then `last_edit`, or fails with a Refusal.
 pub fn Section.apply(edit self, new: Edit) {
   claim if fails { identical(self, old self) }
@@ -131,6 +203,23 @@ pub fn Section.apply(edit self, new: Edit) {
 
   claim if new.change is not :fact(_) {
     every number: Int { @facts.has(number) == (old @facts).has(number) }
+  }
+
+  // It's in conflict with just the standing facts that its author's version lacked.
+  claim if succeeds and new.change is :fact(_) {
+    every earlier: Int {
+      @in_conflict(earlier, @last_edit)
+        == (@facts.has(earlier) and (old self).lacks(new.language, earlier))
+    }
+  }
+
+  // No other edit starts a conflict or hides one, even if it brings both facts into one text.
+  claim if new.change is not :fact(_) {
+    every earlier: Int {
+      every later: Int {
+        @in_conflict(earlier, later) == (old self).in_conflict(earlier, later)
+      }
+    }
   }
 
   // Any text's wording can be fixed, and that changes nothing about what any version lacks.
@@ -184,16 +273,24 @@ pub fn Section.apply(edit self, new: Edit) {
 }
 
 fn add_fact(edit facts: Map<Int, Fact>, number: Int, origin: Language, new: NewFact) {
-  if not new.replaces.all(other => facts.has(other)) { fail Refusal.not_standing }
-  if new.replaces.is_empty() and facts.size >= max_standing_facts { fail Refusal.too_many_facts }
+  // The author may be correcting what another language has corrected already. That's accepted, and
+  // the two corrections are then in conflict.
+  outdated = facts.values().flat_map(fact => fact.outdated_in(origin))
+  if not new.replaces.all(other => facts.has(other) or outdated.has(other)) {
+    fail Refusal.not_standing
+  }
 
+  kept = facts.keys().filter(other => not new.replaces.has(other))
+  if kept.size >= max_standing_facts { fail Refusal.too_many_facts }
+
+  unaware_of = kept.filter(other => not facts[other].is_in(origin))
   coverage = per_language(language => {
     if language == origin { return Coverage.included(number, 0) }
     :lacking(still_stated(facts, new.replaces, language))
   })
 
   facts.retain((other, _) => not new.replaces.has(other))
-  facts[number] = Fact { summary: new.summary, origin, coverage }
+  facts[number] = Fact { summary: new.summary, origin, coverage, unaware_of }
 }
 
 // Returns what a version says that's no longer true once these facts are replaced. If it never got
@@ -227,7 +324,10 @@ fn translate(
     })
 
   claim every number: Int { facts.has(number) == (old facts).has(number) }
-  claim every number, fact in facts { fact.origin == (old facts)[number].origin }
+  claim every number, fact in facts {
+    fact == Fact { ..(old facts)[number], coverage: fact.coverage }
+  }
+
   claim if succeeds {
     every language: Language {
       every number: Int {

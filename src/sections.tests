@@ -88,7 +88,7 @@ test "a replaced fact is no longer work, and can't be translated or replaced aga
   expect current(section) == [:fr]
   expect section.lacking(:de) == [second] and section.lacking(:it) == [second]
   expect carry(edit section, :de, :it, [first]) fails :not_standing
-  expect state_fact(edit section, :de, replaces: [first]) fails :not_standing
+  expect state_fact(edit section, :fr, replaces: [first]) fails :not_standing
 
   _ = carry(edit section, :fr, :it, [second])
   expect current(section) == [:fr, :it]
@@ -102,4 +102,50 @@ test "a version that missed a correction is still told what it has to drop" {
   third = state_fact(edit section, :de, replaces: [second])
   expect section.facts[third].coverage.fr == :lacking([first])
   expect section.facts[third].coverage.rm == :lacking([])
+}
+
+test "facts that were written independently conflict, even once both are translated" {
+  var section = Section {}
+  (german, french) = (state_fact(edit section, :de), state_fact(edit section, :fr))
+  _ = carry(edit section, :de, :fr, [german])
+  _ = carry(edit section, :fr, :de, [french])
+  expect section.conflicts_of(french) == [german] and section.is_disputed()
+}
+
+test "a fact that's written on top of a translation of a translation is no conflict" {
+  var section = Section {}
+  german = state_fact(edit section, :de)
+  _ = carry(edit section, :de, :fr, [german])
+  _ = carry(edit section, :fr, :it, [german])
+  _ = state_fact(edit section, :it)
+  expect not section.is_disputed()
+}
+
+test "two corrections of one fact conflict, until a third replaces them" {
+  var section = Section {}
+  hours = state_fact(edit section, :de)
+  _ = carry(edit section, :de, :fr, [hours])
+  german = state_fact(edit section, :de, replaces: [hours])
+  french = state_fact(edit section, :fr, replaces: [hours])
+  expect section.conflicts_of(french) == [german]
+
+  // Correcting one side, still without the other, only moves the conflict.
+  again = state_fact(edit section, :de, replaces: [german])
+  expect section.conflicts_of(again) == [french] and section.conflicts_of(french).is_empty()
+
+  _ = state_fact(edit section, :it, replaces: [french, again])
+  expect not section.is_disputed() and current(section) == [:it]
+}
+
+test "reconciling settles only the facts that it names, and translates nothing" {
+  var section = Section {}
+  (german, french) = (state_fact(edit section, :de), state_fact(edit section, :fr))
+  italian = state_fact(edit section, :it)
+  section.reconcile([french, german])
+  expect section.conflicts_of(french).is_empty()
+  expect section.conflicts_of(italian) == [german, french]
+  expect section.lacking(:de) == [french, italian]
+  expect section.reconcile([german, french]) fails :no_conflict
+  expect section.reconcile([italian, italian]) fails :no_conflict
+  expect section.reconcile([german, italian, 99]) fails :not_standing
 }
