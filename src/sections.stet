@@ -75,6 +75,8 @@ pub type Section {
   // A fact is never work for the language that it was written in.
   claim every _, fact in @facts { fact.is_in(fact.origin) }
 
+pub fn Section.new() -> Section { Section {} }
+
 // Returns 0 if the language has no text yet.
 pub fn Section.revision(self, language: Language) -> Int { @versions.at(language)?.revision else 0 }
 
