@@ -10,11 +10,13 @@ import server/members
 import server/saved_state
 import ./access
 import ./accounts
+import ./assignments
 import ./pharmacies
 import ./state { database }
 
 fn add_routes(edit router: http.Router<Text>) {
   accounts.add_routes(edit router)
+  assignments.add_routes(edit router)
   pharmacies.add_routes(edit router)
   router.health("/healthz", () => true)
 }

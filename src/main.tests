@@ -1,6 +1,6 @@
 // These tests run the real server on a simulated network, disk and clock.
 import server/scenarios { anonymous, day, wait }
-import ./scenes { add_pharmacy, log_in, sign_up }
+import ./scenes { add_pharmacy, assign, log_in, sign_up }
 
 with scenarios
 
@@ -31,5 +31,23 @@ test "an old session needs the password to delete the account" {
     wait(day)
     expect ann.delete("/me").status() == 403
     expect ann.call("DELETE", "/me", `{"password":"ann password"}`).status() == 204
+  })
+}
+
+test "only an admin assigns pharmacies and languages" {
+  with_server(() => {
+    (admin, ann) = (log_in("chief"), sign_up("ann"))
+    translator = `{"reads":["rm","de"],"writes":["it"]}`
+    expect assign(ann, ann, translator).status() == 403
+    expect ann.get("/members").status() == 403
+    expect ann.get("/me").json_at("writes") == "[]"
+
+    expect assign(admin, ann, translator).status() == 200
+    expect assign(admin, ann, `{"reads":["en"]}`).status() == 400
+    expect assign(admin, ann, `{"writes":["de","de"]}`).status() == 400
+    expect assign(admin, ann, `{"pharmacies":["nowhere"]}`).text_at("error") == "unknown_pharmacy"
+    expect admin.put("/members/nobody/assignment", translator).status() == 404
+    expect ann.get("/me").json_at("reads") == `["rm","de"]`
+    expect admin.get("/members").json_at("items.1.writes") == `["it"]`
   })
 }

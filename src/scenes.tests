@@ -1,6 +1,6 @@
 // Steps that the tests of the routes share.
 import json
-import server/scenarios { TestClient, anonymous, as_user }
+import server/scenarios { Reply, TestClient, anonymous, as_user }
 
 pub const server_settings: List<Text> = ["ADMIN_NAME=chief", "ADMIN_PASSWORD=chief password"]
 
@@ -16,4 +16,8 @@ fn enter(path: Str, name: Str) -> TestClient {
 pub fn add_pharmacy(admin: TestClient, name: Str) -> Text {
   form = json.object().put("name", name).put("address", "Poststrasse 1, 7000 Chur").finish()
   admin.post("/pharmacies", form).text_at("id")
+}
+
+pub fn assign(admin: TestClient, member: TestClient, assignment: Str) -> Reply {
+  admin.put("/members/{member.get("/me").text_at("id")}/assignment", assignment)
 }
