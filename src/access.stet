@@ -1,6 +1,7 @@
 // Who may do what.
 import server/http
 import ./languages { Language }
+import ./sections { Edit }
 
 pub const admin_role = 1
 
@@ -13,4 +14,18 @@ pub data Assignment {
   pharmacies: List<Text> = [],
   reads: List<Language> = [],
   writes: List<Language> = [],
+}
+
+pub data Rights { is_admin: Bool, assignment: Assignment }
+
+// Whether they may state a pharmacy's facts, and settle its conflicts.
+pub fn Rights.decides_facts(self, pharmacy: Str) -> Bool {
+  @is_admin or @assignment.pharmacies.has(pharmacy)
+}
+
+pub fn Rights.may_make(self, pharmacy: Str, new: Edit) -> Bool {
+  match new.change {
+    :fact(_) => @decides_facts(pharmacy)
+    :wording | :translation(_) => @decides_facts(pharmacy) or @assignment.writes.has(new.language)
+  }
 }

@@ -11,12 +11,14 @@ import server/saved_state
 import ./access
 import ./accounts
 import ./assignments
+import ./editing
 import ./pharmacies
 import ./state { database }
 
 fn add_routes(edit router: http.Router<Text>) {
   accounts.add_routes(edit router)
   assignments.add_routes(edit router)
+  editing.add_routes(edit router)
   pharmacies.add_routes(edit router)
   router.health("/healthz", () => true)
 }
@@ -25,14 +27,14 @@ fn sign_in(request: http.SignInRequest) -> auth.SignIn<Text> {
   members.identify_caller(request, database.members())
 }
 
-fn main() {
+pub fn main() {
   system.private_file_modes()  // so that this machine's other users can't read what it saves
   host = settings.host("HOST") else "127.0.0.1"
   port = settings.port("PORT") else 8080
   http_config = http.Config {
     max_body: 65_536,
     staff_role: access.admin_role,
-    logged_params: ["pharmacy"],
+    logged_params: ["pharmacy", "section", "member"],
   }
 
   // Check the settings first, since opening the data may upgrade it, and that can't be undone.

@@ -1,10 +1,8 @@
 // These tests run the real server on a simulated network, disk and clock.
 import server/scenarios { anonymous, day, wait }
-import ./scenes { add_pharmacy, assign, log_in, sign_up }
+import ./scenes { add_pharmacy, assign, log_in, sign_up, with_server }
 
 with scenarios
-
-fn with_server(scene: fn()) { scenarios.run(main, settings: scenes.server_settings, scene) }
 
 test "an admin lists and renames pharmacies, and anyone pages through them" {
   with_server(() => {

@@ -1,8 +1,11 @@
 // Steps that the tests of the routes share.
 import json
 import server/scenarios { Reply, TestClient, anonymous, as_user }
+import ./main
 
-pub const server_settings: List<Text> = ["ADMIN_NAME=chief", "ADMIN_PASSWORD=chief password"]
+pub fn with_server(scene: fn()) {
+  scenarios.run(main.main, settings: ["ADMIN_NAME=chief", "ADMIN_PASSWORD=chief password"], scene)
+}
 
 pub fn sign_up(name: Str) -> TestClient { enter("/join", name) }
 
@@ -20,4 +23,48 @@ pub fn add_pharmacy(admin: TestClient, name: Str) -> Text {
 
 pub fn assign(admin: TestClient, member: TestClient, assignment: Str) -> Reply {
   admin.put("/members/{member.get("/me").text_at("id")}/assignment", assignment)
+}
+
+// One pharmacy, one of its staff, and a translator from German and French into Italian.
+pub data Directory { admin: TestClient, staff: TestClient, translator: TestClient, pharmacy: Text }
+
+pub fn with_directory(scene: fn(Directory)) {
+  with_server(() => {
+    (admin, staff, translator) = (log_in("chief"), sign_up("ann"), sign_up("tina"))
+    pharmacy = add_pharmacy(admin, "Steinbock")
+    expect assign(admin, staff, json.object().put("pharmacies", [pharmacy]).finish()).status()
+      == 200
+    expect assign(admin, translator, `{"reads":["de","fr"],"writes":["it"]}`).status() == 200
+    scene(Directory { admin, staff, translator, pharmacy })
+  })
+}
+
+pub fn Directory.section(self, name: Str = "access") -> Text {
+  "/pharmacies/{@pharmacy}/sections/{name}"
+}
+
+pub fn Directory.edits(self, name: Str = "access") -> Text { "{@section(name)}/edits" }
+
+// Has the staff make these edits.
+pub fn Directory.make(self, forms: [Text], name: Str = "access") {
+  for form in forms { expect @staff.post(@edits(name), form).status() == 201 }
+}
+
+pub fn fact(language: Str, base: Int, text: Str, replaces: List<Int> = []) -> Text {
+  form("fact", language, base, text).put("summary", text).put("replaces", replaces).finish()
+}
+
+pub fn wording(language: Str, base: Int) -> Text {
+  form("wording", language, base, "reworded").finish()
+}
+
+pub fn translation(language: Str, base: Int, source_revision: Int, facts: List<Int>) -> Text {
+  form("translation", language, base, "in {language}")
+    .put("source_revision", source_revision)
+    .put("facts", facts)
+    .finish()
+}
+
+fn form(kind: Str, language: Str, base: Int, text: Str) -> json.Writer {
+  json.object().put("kind", kind).put("language", language).put("base", base).put("text", text)
 }

@@ -4,6 +4,7 @@
 // A section numbers its edits from 1, across all languages. That number is also the revision of the
 // text that the edit wrote, and the number of the fact that it added, if any. Only a new fact gets
 // an identity, so a change is still the same change however many translations it has been through.
+import server/store
 import ./languages { Language, PerLanguage, per_language }
 import ./texts { Line, Prose }
 
@@ -74,6 +75,8 @@ pub type Section {
   claim every number, _ in @facts { number <= @last_edit }
   // A fact is never work for the language that it was written in.
   claim every _, fact in @facts { fact.is_in(fact.origin) }
+
+pub Section is store.Row
 
 pub fn Section.new() -> Section { Section {} }
 

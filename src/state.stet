@@ -1,15 +1,23 @@
 // The stored data, and the rules that every change to it has to pass.
 import server/saved_state { Tx }
 import server/store
-import ./access { Assignment }
+import ./access { Assignment, Rights }
+import ./sections { Edit, Section }
 import ./texts { Line }
 
 // A pharmacy's name and address are the same in every language.
 pub data Pharmacy { name: Line, address: Line }
 
+pub data SavedEdit { content: Edit, author: Text, at: Moment }
+
 pub type State {
   pub pharmacies: store.Table<Text, Pharmacy> = store.Table(),
-  pub assignments: store.Table<Text, Assignment> = store.Table(),  // by member
+  // By member.
+  pub assignments: store.Table<Text, Assignment> = store.Table(),
+  // By pharmacy and section name.
+  pub sections: store.Table<(Text, Text), Section> = store.Table(),
+  // By pharmacy, section name and revision.
+  pub history: store.Table<(Text, Text, Int), SavedEdit> = store.Table(),
 }
 
 pub State is store.Tables
@@ -21,14 +29,25 @@ pub fn State.assignment(self, member: Str) -> Assignment {
   @assignments.get(member) else Assignment {}
 }
 
+pub fn State.rights(self, member: Str, role: Int) -> Rights {
+  Rights { is_admin: role >= access.admin_role, assignment: @assignment(member) }
+}
+
 // The library calls this as the member who was removed.
 pub fn State.remove_member(edit self, edit tx: Tx, _member: Str) { @assignments.remove(tx.user_id) }
+
+// What only staff may change about a section: its standing facts, and their conflicts.
+fn decided_by_staff(section: Section?) -> List<(Int, Text, List<Int>)> {
+  found = section else return []
+  found.facts.map((number, fact) => (number, fact.summary, fact.unaware_of))
+}
 
 pub State is saved_state.Stored {
   keeps_members = true
 
   fn rules(before: State, after: State, edit tx: Tx) {
-    State { pharmacies, assignments } = after  // A new table won't compile until it's listed here.
+    // A new table won't compile until it's listed here.
+    State { pharmacies, assignments, sections, history } = after
 
     is_admin = tx.role >= access.admin_role
     listed_by_admin = pharmacies.all_changes(before.pharmacies, (_, _, _) => is_admin)
@@ -39,5 +58,33 @@ pub State is saved_state.Stored {
     })
 
     tx.guard_rule("only an admin assigns work", assigned_by_admin)
+
+    facts_by_staff = sections.all_changes(before.sections, ((pharmacy, _), was, now) => {
+      is_admin
+        or before.assignment(tx.user_id).pharmacies.has(pharmacy)
+        or decided_by_staff(was) == decided_by_staff(now)
+    })
+
+    tx.guard_rule("only a pharmacy's staff and the admins change its facts", facts_by_staff)
+
+    is_recorded = sections.all_changes(before.sections, (key, _, now) => {
+      now is some(section) and history.count_under(key) == section.last_edit
+    })
+
+    tx.guard_rule("every edit is in the history", is_recorded)
+    tx.guard_rule(
+      "the history is never rewritten",
+      history.all_old_rows(before.history, _ => false),
+    )
+
+    within_limit = sections.all_changes(
+      before.sections,
+      ((pharmacy, _), _, _) => sections.count_under(pharmacy) <= 50,
+    )
+    tx.guard_rule(
+      "a pharmacy has at most 50 sections",
+      within_limit,
+      message: "This pharmacy has too many sections.",
+    )
   }
 }

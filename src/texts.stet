@@ -8,6 +8,10 @@ pub type Line = Text where is_written(it, 500), "must have 1 to 500 characters, 
 pub type Prose = Text
   where is_written(it, 10_000), "must have 1 to 10,000 characters, and not be blank"
 
+// A section's name in paths, such as "services" or "opening-hours".
+pub type SectionName = Text
+  where 1 <= it.size <= 64 and it.bytes.all(byte => byte is 'a'..='z' | '0'..='9' | '-')
+
 fn is_written(text: Str, max_chars: Int) -> Bool {
   text.char_count() <= max_chars and not unicode.trim(text).is_empty()
 }

@@ -1,0 +1,132 @@
+// The routes that change a section.
+import error
+import json { Json }
+import server/http { Created, Reply, Request, Response, SignedIn }
+import server/verbs { Verbs }
+import ./languages { Language }
+import ./sections { Edit, NewFact, Refusal, Section, Translation }
+import ./state { database, SavedEdit, State }
+import ./texts { Line, Prose, SectionName }
+
+pub fn add_routes(edit router: http.Router<Text>) {
+  // The longest text takes 120 KB if JSON escapes every character.
+  router.with(http.Options { max_body: 256 << 10 }, group => {
+    group.write("POST /pharmacies/:pharmacy/sections/:section/edits", make_edit)
+  })
+
+  router.write("POST /pharmacies/:pharmacy/sections/:section/reconciliations", reconcile)
+}
+
+type FactNumbers = List<Int>
+  where it.size <= sections.max_standing_facts and Set.of(it).size == it.size,
+    "must have at most 200 facts, and none twice"
+
+type EditForm = fact(FactForm) | wording(WordingForm) | translation(TranslationForm)
+EditForm is Json { tag = :member("kind") }
+
+data FactForm {
+  language: Language,
+  base: Int,
+  text: Prose,
+  summary: Line,
+  replaces: FactNumbers = [],
+}
+
+data WordingForm { language: Language, base: Int, text: Prose }
+
+data TranslationForm {
+  language: Language,
+  base: Int,
+  text: Prose,
+  source_revision: Int,
+  facts: FactNumbers,
+}
+
+fn to_edit(form: EditForm, state: State, pharmacy: Str, section: Str) -> Edit {
+  match form {
+    :fact(FactForm { language, base, text, summary, replaces }) => {
+      Edit { language, base, text, change: :fact(NewFact { summary, replaces }) }
+    }
+    :wording(WordingForm { language, base, text }) => Edit {
+      language,
+      base,
+      text,
+      change: :wording,
+    }
+    :translation(TranslationForm { language, base, text, source_revision, facts }) => {
+      source = state.history.get((pharmacy, section, source_revision))
+        else fail error.conflict("The section has no such revision.", code: "unknown_source")
+
+      translation = Translation { source: source.content.language, source_revision, facts }
+      Edit { language, base, text, change: :translation(translation) }
+    }
+  }
+}
+
+// What the edit left its version lacking, and the facts that a new one is in conflict with.
+data Outcome is Json { revision: Int, current: Bool, lacks: List<Int>, conflicts_with: List<Int> }
+
+fn make_edit(
+  caller: SignedIn<Text>,
+  request: Request,
+  pharmacy: Str,
+  section: SectionName,
+  form: EditForm,
+) -> Response {
+  database.write(request, caller, (state, tx) => {
+    if not state.pharmacies.has(pharmacy) { fail error.not_found() }
+    new = to_edit(form, state, pharmacy, section)
+    if not state.rights(tx.user_id, tx.role).may_make(pharmacy, new) { fail error.forbidden() }
+
+    var row = state.sections.get((pharmacy, section)) else Section()
+    row.apply(new) catch refusal { fail to_error(refusal) }
+    revision = row.last_edit
+    state.sections.put((pharmacy, section), row)
+    state.history.insert((pharmacy, section, revision), SavedEdit {
+      content: new,
+      author: tx.user_id,
+      at: tx.now,
+    })
+
+    Created(Outcome {
+      revision,
+      current: row.is_current(new.language),
+      lacks: row.lacking(new.language),
+      conflicts_with: if new.change is :fact(_) { row.conflicts_of(revision) } else { [] },
+    }).respond()
+  })
+}
+
+data Reconciliation is Json { facts: FactNumbers }
+
+fn reconcile(
+  caller: SignedIn<Text>,
+  request: Request,
+  pharmacy: Str,
+  section: SectionName,
+  form: Reconciliation,
+) -> Response {
+  database.write(request, caller, (state, tx) => {
+    var row = error.found(state.sections.get((pharmacy, section)))
+    if not state.rights(tx.user_id, tx.role).decides_facts(pharmacy) { fail error.forbidden() }
+
+    row.reconcile(form.facts) catch refusal { fail to_error(refusal) }
+    state.sections.put((pharmacy, section), row)
+    http.empty(204)
+  })
+}
+
+fn to_error(refusal: Refusal) -> error.Error {
+  message: error.Sentence = match refusal {
+    :stale_base => "The base isn't this version's latest revision. Start again from that one."
+    :no_text => "This version has no text to fix yet."
+    :too_many_facts => "This section has too many standing facts. Replace some of them."
+    :no_facts => "A translation has to name at least one fact."
+    :not_standing => "One of those facts has been replaced, or never existed."
+    :already_included => "This version already includes one of those facts."
+    :not_in_source => "That revision of the source doesn't include all of those facts."
+    :no_conflict => "There's no conflict among those facts."
+  }
+
+  error.conflict(message, code: "{refusal}")
+}

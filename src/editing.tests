@@ -1,0 +1,101 @@
+import json
+import tasks
+import server/scenarios { anonymous }
+import ./scenes { assign, fact, translation, with_directory, wording }
+
+with scenarios
+
+test "staff state a fact, and a translator carries it on" {
+  with_directory(chur => {
+    expect chur.staff.post(chur.edits(), fact("rm", 0, "Rampa")).body
+      == `{"revision":1,"current":true,"lacks":[],"conflicts_with":[]}`
+    expect chur.translator.post(chur.edits(), translation("it", 0, 1, [1])).int_at("revision") == 2
+    expect chur.translator.post(chur.edits(), wording("it", 2)).json_at("current") == "true"
+    expect chur.staff.post(chur.edits(), fact("fr", 0, "Escalier")).body
+      == `{"revision":4,"current":false,"lacks":[1],"conflicts_with":[1]}`
+  })
+}
+
+test "a translator changes no facts and no other language, and a stranger changes nothing" {
+  with_directory(chur => {
+    chur.make([fact("de", 0, "Rampe"), fact("fr", 0, "Escalier")])
+    (reconciliations, both) = ("{chur.section()}/reconciliations", `{"facts":[1,2]}`)
+    neighbor = scenes.sign_up("neighbor")
+    elsewhere = [scenes.add_pharmacy(chur.admin, "Capricorn")]
+    expect assign(chur.admin, neighbor, json.object().put("pharmacies", elsewhere).finish())
+        .status()
+      == 200
+
+    for (caller, status) in [(chur.translator, 403), (neighbor, 403), (anonymous(), 401)] {
+      for form in [fact("it", 0, "Scala"), wording("de", 1), translation("rm", 0, 1, [1])] {
+        expect caller.post(chur.edits(), form).status() == status
+      }
+
+      expect caller.post(reconciliations, both).status() == status
+    }
+
+    expect chur.staff.post(reconciliations, both).status() == 204
+    expect chur.staff.post(reconciliations, both).text_at("error") == "no_conflict"
+    expect assign(chur.admin, chur.staff, `{}`).status() == 200
+    expect chur.staff.post(chur.edits(), wording("de", 1)).status() == 403
+  })
+}
+
+test "an edit that doesn't fit is refused with its reason, and uses up no revision" {
+  with_directory(chur => {
+    chur.make([fact("de", 0, "Rampe"), fact("de", 1, "Lift")])
+    refused = [
+      (wording("de", 1), "stale_base"),
+      (wording("fr", 0), "no_text"),
+      (translation("fr", 0, 2, []), "no_facts"),
+      (translation("fr", 0, 2, [3]), "not_standing"),
+      (translation("fr", 0, 1, [2]), "not_in_source"),
+      (translation("fr", 0, 3, [2]), "unknown_source"),
+      (translation("de", 2, 2, [2]), "already_included"),
+    ]
+    for (form, code) in refused {
+      reply = chur.staff.post(chur.edits(), form)
+      expect reply.status() == 409 and reply.text_at("error") == code
+    }
+
+    malformed = [
+      fact("en", 0, "Ramp"),
+      fact("fr", 0, " "),
+      translation("fr", 0, 2, [1, 1]),
+      `{"kind":"wording","language":"de","text":"Rampe"}`,
+      `{"kind":"wording","language":"de","base":2,"text":"Rampe","replaces":[1]}`,
+    ]
+    for form in malformed { expect chur.staff.post(chur.edits(), form).status() == 400 }
+
+    for path in ["/pharmacies/nowhere/sections/access/edits", chur.edits("Access")] {
+      expect chur.admin.post(path, fact("de", 0, "Rampe")).status() == 404
+    }
+
+    expect chur.staff.post(chur.edits(), wording("de", 2)).int_at("revision") == 3
+  })
+}
+
+test "of edits at the same time, one wins in a language, and those in two are in conflict" {
+  with_directory(chur => {
+    callers = [(chur.staff, "de"), (chur.admin, "de"), (chur.staff, "fr")]
+    replies = simulate(only: [], () => {
+      tasks.map(
+        callers,
+        ((caller, language)) => caller.post(chur.edits(), fact(language, 0, "News")),
+      )
+    })
+
+    saved =
+      replies.filter(reply => reply.status() == 201).sorted_by(reply => reply.int_at("revision"))
+    expect saved.map(reply => reply.json_at("conflicts_with")) == ["[]", "[1]"]
+    expect replies[..2].count(reply => reply.status() == 409) == 1
+  })
+}
+
+test "a pharmacy has at most 50 sections" {
+  with_directory(chur => {
+    statuses =
+      List.filled_by(51, n => chur.staff.post(chur.edits("s{n}"), fact("de", 0, "Neu")).status())
+    expect statuses[..50].all(status => status == 201) and statuses[50] == 409
+  })
+}
