@@ -29,3 +29,8 @@ pub fn Rights.may_make(self, pharmacy: Str, new: Edit) -> Bool {
     :wording | :translation(_) => @decides_facts(pharmacy) or @assignment.writes.has(new.language)
   }
 }
+
+// The history names its authors, so it's only for those who may edit.
+pub fn Rights.sees_history(self, pharmacy: Str) -> Bool {
+  @decides_facts(pharmacy) or not @assignment.writes.is_empty()
+}

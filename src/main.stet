@@ -13,6 +13,7 @@ import ./accounts
 import ./assignments
 import ./editing
 import ./pharmacies
+import ./reading
 import ./state { database }
 
 fn add_routes(edit router: http.Router<Text>) {
@@ -20,6 +21,7 @@ fn add_routes(edit router: http.Router<Text>) {
   assignments.add_routes(edit router)
   editing.add_routes(edit router)
   pharmacies.add_routes(edit router)
+  reading.add_routes(edit router)
   router.health("/healthz", () => true)
 }
 

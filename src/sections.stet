@@ -4,6 +4,7 @@
 // A section numbers its edits from 1, across all languages. That number is also the revision of the
 // text that the edit wrote, and the number of the fact that it added, if any. Only a new fact gets
 // an identity, so a change is still the same change however many translations it has been through.
+import json { Json }
 import server/store
 import ./languages { Language, PerLanguage, per_language }
 import ./texts { Line, Prose }
@@ -14,6 +15,7 @@ pub const max_standing_facts = 200
 pub data Edit { language: Language, base: Int, text: Prose, change: Change }
 
 pub type Change = fact(NewFact) | wording | translation(Translation)
+pub Change is Json { tag = :member("kind") }
 
 // A fact stands until a later one replaces it.
 pub data NewFact { summary: Line, replaces: List<Int> = [] }
@@ -82,6 +84,8 @@ pub fn Section.new() -> Section { Section {} }
 
 // Returns 0 if the language has no text yet.
 pub fn Section.revision(self, language: Language) -> Int { @versions.at(language)?.revision else 0 }
+
+pub fn Section.text_in(self, language: Language) -> Text? { @versions.at(language)?.text }
 
 // The first revision of a version that included this standing fact, if any has.
 spec fn credited_since(facts: Map<Int, Fact>, language: Language, number: Int) -> Int? {

@@ -1,0 +1,125 @@
+// The routes that show what the directory says, and how it came to.
+import error
+import json { Json }
+import server/http { Anyone, Request, SignedIn }
+import server/verbs { Verbs }
+import ./languages { Language, PerLanguage, per_language }
+import ./paging { Page, PageQuery }
+import ./sections { Change, Section }
+import ./state { database }
+import ./texts { SectionName }
+
+pub fn add_routes(edit router: http.Router<Text>) {
+  router.read("GET /pharmacies/:pharmacy/versions/:language", show_entry)
+  router.read("GET /pharmacies/:pharmacy/sections/:section", show_section)
+  router.read("GET /pharmacies/:pharmacy/sections/:section/edits", list_edits)
+}
+
+// A pharmacy's whole entry in one language.
+data EntryView is Json { name: Text, address: Text, current: Bool, sections: List<EntrySection> }
+
+// `current_in` tells the reader of a stale text where to look instead.
+data EntrySection {
+  name: Text,
+  revision: Int,
+  text: Text?,
+  current: Bool,
+  lacks: List<Int>,
+  disputed: Bool,
+  current_in: List<Language>,
+}
+
+EntrySection is Json { writes_null = true }
+
+fn show_entry(_: Anyone, request: Request, pharmacy: Str, language: Language) -> EntryView {
+  database.read(request, state => {
+    listed = error.found(state.pharmacies.get(pharmacy))
+    shown = state.sections.all()
+      .under(pharmacy)
+      .to_list()
+      .map((((_, name), section)) => EntrySection {
+        name,
+        revision: section.revision(language),
+        text: section.text_in(language),
+        current: section.is_current(language),
+        lacks: section.lacking(language),
+        disputed: section.is_disputed(),
+        current_in: Language.all.filter(other => section.is_current(other)),
+      })
+
+    current = shown.all(section => section.current)
+    EntryView { name: listed.name, address: listed.address, current, sections: shown }
+  })
+}
+
+data SectionView is Json {
+  disputed: Bool,
+  versions: PerLanguage<VersionView>,
+  facts: List<FactView>,
+}
+
+data VersionView {
+  revision: Int,
+  text: Text?,
+  current: Bool,
+  includes: List<Int>,
+  lacks: List<Int>,
+}
+
+VersionView is Json { writes_null = true }
+
+pub data FactView is Json { fact: Int, origin: Language, summary: Text, conflicts_with: List<Int> }
+
+// A conflict is listed once, at the later of its two facts.
+pub fn fact_views(section: Section) -> List<FactView> {
+  section.facts.map((number, fact) => FactView {
+    fact: number,
+    origin: fact.origin,
+    summary: fact.summary,
+    conflicts_with: section.conflicts_of(number),
+  })
+}
+
+fn show_section(_: Anyone, request: Request, pharmacy: Str, section: SectionName) -> SectionView {
+  database.read(request, state => {
+    row = error.found(state.sections.get((pharmacy, section)))
+    versions = per_language(language => VersionView {
+      revision: row.revision(language),
+      text: row.text_in(language),
+      current: row.is_current(language),
+      includes: row.facts.keys().filter(number => row.facts[number].is_in(language)),
+      lacks: row.lacking(language),
+    })
+
+    SectionView { disputed: row.is_disputed(), versions, facts: fact_views(row) }
+  })
+}
+
+data EditView is Json {
+  revision: Int,
+  language: Language,
+  base: Int,
+  text: Text,
+  change: Change,
+  author: Text,
+  at: Moment,
+}
+
+fn list_edits(
+  caller: SignedIn<Text>,
+  request: Request,
+  pharmacy: Str,
+  section: SectionName,
+  wanted: PageQuery,
+) -> Page<EditView> {
+  database.read(request, state => {
+    if not state.sections.has((pharmacy, section)) { fail error.not_found() }
+    if not state.rights(caller.id, caller.role).sees_history(pharmacy) { fail error.forbidden() }
+
+    rows = state.history.all().under((pharmacy, section))
+    paging.reply(rows.page(wanted.from, wanted.limit, ((_, _, revision), saved) => {
+      sections.Edit { language, base, text, change } = saved.content
+      EditView { revision, language, base, text, change, author: saved.author, at: saved.at }
+    }))
+  })
+}
