@@ -15,6 +15,7 @@ import ./editing
 import ./pharmacies
 import ./reading
 import ./state { database }
+import ./work
 
 fn add_routes(edit router: http.Router<Text>) {
   accounts.add_routes(edit router)
@@ -22,6 +23,7 @@ fn add_routes(edit router: http.Router<Text>) {
   editing.add_routes(edit router)
   pharmacies.add_routes(edit router)
   reading.add_routes(edit router)
+  work.add_routes(edit router)
   router.health("/healthz", () => true)
 }
 
