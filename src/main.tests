@@ -1,6 +1,10 @@
 // These tests run the real server on a simulated network, disk and clock.
-import server/scenarios { anonymous, day, wait }
-import ./scenes { add_pharmacy, assign, log_in, sign_up, with_server }
+import json
+import tasks
+import server/access_test { Customer }
+import server/request_search
+import server/scenarios { Reply, anonymous, day, wait }
+import ./scenes { Directory, add_pharmacy, assign, fact, log_in, sign_up, translation, with_server }
 
 with scenarios
 
@@ -48,4 +52,74 @@ test "only an admin assigns pharmacies and languages" {
     expect ann.get("/me").json_at("reads") == `["rm","de"]`
     expect admin.get("/members").json_at("items.1.writes") == `["it"]`
   })
+}
+
+fn send_news(chur: Directory, language: Str) -> Reply {
+  chur.staff.with_header("idempotency-key", language)
+    .post(chur.edits(), fact(language, 0, "news in {language}"))
+}
+
+test "whatever fails, an accepted edit is kept, and a retry doesn't make a second fact" {
+  set_time_limit(5m)
+  scenes.with_directory(chur => {
+    languages = ["de", "fr", "rm"]
+    replies = simulate(() => tasks.map(languages, language => send_news(chur, language)))
+
+    saved = anonymous().get(chur.section())
+    for at, language in languages {
+      if replies[at].end is :status(201) {
+        expect saved.text_at("versions.{language}.text") == "news in {language}"
+      }
+    }
+
+    for language in languages { expect send_news(chur, language).status() == 201 }
+    expect anonymous().get(chur.section()).json_at("versions.it.lacks") == "[1,2,3]"
+    expect chur.staff.get(chur.edits()).int_at("items.size") == 3
+  })
+}
+
+// A customer is one pharmacy's staff. The generated requests of the next tests start from these.
+fn set_up_pharmacy(name: Str) -> Customer {
+  (admin, staff) = (log_in("chief"), sign_up(name))
+  pharmacy = add_pharmacy(admin, name)
+  expect assign(admin, staff, json.object().put("pharmacies", [pharmacy]).finish()).status() == 200
+
+  section = "/pharmacies/{pharmacy}/sections/access"
+  for form in [
+    fact("de", 0, name),
+    fact("fr", 0, name),
+    fact("it", 0, name),
+    translation("rm", 0, 1, [1]),
+  ] {
+    expect staff.post("{section}/edits", form).status() == 201
+  }
+
+  expect staff.post("{section}/reconciliations", `{"facts":[1,2]}`).status() == 204
+  for form in [scenes.wording("de", 1), fact("fr", 2, name, replaces: [1, 2])] {
+    expect staff.post("{section}/edits", form).status() == 201
+  }
+
+  languages = `{"reads":["de","fr"],"writes":["it","rm"]}`
+  expect assign(admin, sign_up("{name}-translator"), languages).status() == 200
+  Customer {
+    people: [staff],
+    staff: [admin],
+    staff_only: ["/members/*", "POST /pharmacies", "PUT /pharmacies/:pharmacy"],
+  }
+}
+
+test "one pharmacy's staff can't change another's entry, or read its history" {
+  set_time_limit(5m)
+  access_test.run(with_server, set_up_pharmacy, [
+    // An edit's base is only good once, so it can't be replayed. editing.tests tries each caller.
+    :untested("POST /pharmacies/:pharmacy/sections/:section/edits"),
+    :shared("GET /work"),
+    :shared("GET /pharmacies"),
+    :shared("GET /pharmacies/:pharmacy/versions/:language"),
+    :shared("GET /pharmacies/:pharmacy/sections/:section"),
+  ])
+}
+
+test "no sequence of requests breaks a rule" (seed: request_search.Seed) {
+  request_search.run(with_server, seed, set_up_pharmacy)
 }

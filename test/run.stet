@@ -1,12 +1,16 @@
 // Runs the built server, for what a simulation can't show: real sockets, files and sizes.
+import error
 import exec
 import json { Json }
 import settings
 import web
 
 data Joined is Json { token: Text }
-data Pharmacy is Json { id: Text, name: Text }
-data Pharmacies is Json { items: List<Pharmacy> }
+data Row is Json { id: Text }
+data Outcome is Json { revision: Int }
+
+const most_facts = 200
+const languages: List<Text> = ["de", "fr", "it", "rm"]
 
 // Starts the server, and waits until it says that it's ready.
 fn start() -> exec.Child {
@@ -26,6 +30,26 @@ fn start() -> exec.Child {
   server
 }
 
+fn check(holds: Bool, what: LogLine) {
+  if not holds { fail error.other(what) }
+}
+
+// Fills a section with the longest facts and texts, in each language by turns, so that it also has
+// the most conflicts.
+fn fill_section(api: web.Client, pharmacy: Str) {
+  for at in 0..most_facts {
+    form = json.object()
+      .put("kind", "fact")
+      .put("language", languages[at % 4])
+      .put("base", if at < 4 { 0 } else { at - 3 })
+      .put("text", "💊".repeat(10_000))
+      .put("summary", "💊".repeat(500))
+      .finish()
+    outcome = api.post_json<Outcome>("/pharmacies/{pharmacy}/sections/services/edits", form)
+    check(outcome.revision == at + 1, "an edit has the wrong revision")
+  }
+}
+
 fn main() {
   url = settings.url("URL") else panic("URL isn't set")
   var api = web.Client { site: web.site(url) }, server = start()
@@ -33,11 +57,27 @@ fn main() {
   token = api.post_json<Joined>("/login", login).token
   api.auth = web.bearer_from_secret(copy token, url)
   form = json.object().put("name", "ü".repeat(500)).put("address", "ü".repeat(500)).finish()
-  pharmacy = api.post_json<Pharmacy>("/pharmacies", form)
+  pharmacy = api.post_json<Row>("/pharmacies", form).id
+  member = api.get_json<Row>("/me").id
+  assignment = json.object().put("reads", languages).put("writes", languages).finish()
+  _ = api.request("/members/{member}/assignment", web.Request {
+    method: "PUT",
+    body: :json(assignment),
+  })
+
+  fill_section(api, pharmacy)
 
   _ = exec.stop(server, :kill, 0s)
   server = start()
-  if api.get_json<Pharmacies>("/pharmacies").items != [pharmacy] { panic("the pharmacy is lost") }
 
-  if exec.stop(server, :term, 10s) is not :exited(0) { panic("the server didn't stop cleanly") }
+  work = json.parse(api.get("/work").body)
+  task = work.at("items").item(0).at("tasks").item(3)
+  check(task.at("lacks").items().count() == 150, "Romansh should lack the other languages' facts")
+  check(task.at("source").at("facts").items().count() == 50, "its source should supply 50 of them")
+
+  conflicts = json.parse(api.get("/conflicts").body)
+  last = conflicts.at("items").item(0).at("facts").item(most_facts - 1)
+  check(last.at("conflicts_with").items().count() == 150, "the last fact should have 150 conflicts")
+
+  check(exec.stop(server, :term, 10s) is :exited(0), "the server didn't stop cleanly")
 }
