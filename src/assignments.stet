@@ -12,7 +12,11 @@ import ./state { database, State }
 pub fn add_routes(edit router: http.Router<Text>) {
   router.read("GET /me", show_self)
   router.read("GET /members", list)
-  router.write("PUT /members/:member/assignment", assign)
+
+  // The longest list of pharmacies takes 70 KB.
+  router.with(http.Options { max_body: 128 << 10 }, group => {
+    group.write("PUT /members/:member/assignment", assign)
+  })
 }
 
 data MemberView is Json {

@@ -54,6 +54,15 @@ test "only an admin assigns pharmacies and languages" {
   })
 }
 
+test "the longest list of pharmacies fits in a request" {
+  with_server(() => {
+    admin = log_in("chief")
+    pharmacies = List.filled(2_000, add_pharmacy(admin, "Steinbock"))
+    expect assign(admin, admin, json.object().put("pharmacies", pharmacies).finish()).status()
+      == 200
+  })
+}
+
 fn send_news(chur: Directory, language: Str) -> Reply {
   chur.staff.with_header("idempotency-key", language)
     .post(chur.edits(), fact(language, 0, "news in {language}"))
