@@ -161,6 +161,7 @@ pub fn Section.reconcile(edit self, compatible: [Int]) {
   claim every language: Language {
     every number: Int {
       @lacks(language, number) == (old self).lacks(language, number)
+        and credited_since(@facts, language, number) == credited_since(old @facts, language, number)
     }
   }
 
@@ -197,6 +198,14 @@ pub fn Section.apply(edit self, new: Edit) {
     language == new.language or @versions.at(language) == (old @versions).at(language)
   }
 
+  // A fact may begin in any language, however stale that version is.
+  claim if new.change is :fact(fact)
+      and new.base == (old self).revision(new.language)
+      and (old @facts).size < 200
+      and fact.replaces.all(number => (old @facts).has(number)) {
+    succeeds
+  }
+
   // A new fact is work for exactly the other three languages.
   claim if succeeds and new.change is :fact(_) {
     credited_since(@facts, new.language, @last_edit) == @last_edit
@@ -210,11 +219,13 @@ pub fn Section.apply(edit self, new: Edit) {
     }
   }
 
+  // No other fact appears, and no other kind of edit ends one.
+  claim every number, _ in @facts { number == @last_edit or (old @facts).has(number) }
   claim if new.change is not :fact(_) {
     every number: Int { @facts.has(number) == (old @facts).has(number) }
   }
 
-  // It's in conflict with just the standing facts that its author's version lacked.
+  // A new fact is in conflict with just the standing facts that its author's version lacked.
   claim if succeeds and new.change is :fact(_) {
     every earlier: Int {
       @in_conflict(earlier, @last_edit)
@@ -235,6 +246,10 @@ pub fn Section.apply(edit self, new: Edit) {
   claim if new.change is :wording { identical(@facts, old @facts) }
   claim if new.change is :wording and (old @versions).at(new.language)?.revision == new.base {
     succeeds
+  }
+
+  claim if new.change is :wording {
+    every language: Language { @is_current(language) == (old self).is_current(language) }
   }
 
   // Only a new fact makes work, so a translation sends nothing back.
