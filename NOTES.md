@@ -14,3 +14,17 @@
 5. Independent changes to a section never go unnoticed. Nobody overwrites a text that they haven't seen, and a fact that's written without another stays in conflict with it until staff settle that.
 6. A translator sees all of their outstanding work, and is only sent to a source that they can read.
 7. Only a pharmacy's own staff and the admins change its facts, and an accepted edit is never lost or rewritten.
+
+## Other rules that a user would notice
+- A replaced fact can't be translated any more, even by someone who had already begun.
+- Staff may replace a fact that another language has already replaced, if their own version hasn't had that correction. The two corrections are then in conflict.
+- Staff may replace a standing fact that their own version lacks, as when they settle a conflict. It's then up to them to drop from their text whatever that fact had replaced.
+- Translating both sides of a conflict into one text doesn't settle it.
+- A conflict is listed once, at the later of its two facts. A reconciliation isn't an edit, so it has no revision and isn't in the history.
+- An edit may leave the text as it was, as when it already says what a fact does.
+- A stale text stays public, marked as not current. An entry that has no sections counts as current.
+- A translator works for every pharmacy. Writing a language doesn't count as reading it.
+- Pharmacies and sections are never deleted, so a closure is stated as a fact. The edits of a member who leaves stay, under their id.
+- Ten minutes after logging in, deleting an account takes its password.
+- A text has up to 10,000 characters, and a summary, a name or an address up to 500. None may be blank. A section's name has 1 to 64 of `a-z`, `0-9` and `-`.
+- A pharmacy has up to 50 sections, a section up to 200 standing facts, and a member up to 2,000 pharmacies. A full section still takes a fact that replaces a standing one.
