@@ -1,7 +1,7 @@
 // A slow, plain version of a section, written from the spec. It keeps every revision with the whole
 // set of facts that it has taken in, and works everything else out from that history.
 import ./edits { make }
-import ./languages { Language }
+import ./languages { Language, per_language }
 import ./sections { NewFact, Section, Translation }
 import ./sources
 
@@ -39,18 +39,26 @@ fn Model.conflicts_of(self, later: Int) -> List<Int> {
   })
 }
 
-// A fact's first replacement, and that one's, up to the one that stands.
-fn Model.successors(self, fact: Int) -> List<Int> {
-  at = @revisions.find_where(later => later.replaces.has(fact)) else return []
-  [at + 1] + @successors(at + 1)
+// Every fact that this one replaces, directly or through a chain.
+fn Model.replaced_by(self, fact: Int) -> Set<Int> {
+  var replaced = Set.of(@revisions[fact - 1].replaces)
+  for earlier in reverse 1..fact {
+    if replaced.has(earlier) { replaced.extend(@revisions[earlier - 1].replaces) }
+  }
+
+  replaced
 }
 
-// The facts that a version took in, that have given way to this one, and whose end it never got.
+// The facts that a version has taken in, without ever taking in one that replaces them.
+fn Model.still_stated(self, language: Language) -> List<Int> {
+  known = @known(language).keys().sorted()
+  corrected = known.flat_map(fact => @replaced_by(fact).keys())
+  known.filter(fact => not corrected.has(fact))
+}
+
 fn Model.outdated(self, language: Language, standing: Int) -> List<Int> {
-  known = @known(language)
-  known.keys().sorted().filter(fact => {
-    @successors(fact).last() == standing and not @successors(fact).any(later => known.has(later))
-  })
+  replaced = @replaced_by(standing)
+  @still_stated(language).filter(fact => replaced.has(fact))
 }
 
 fn Model.best_source(self, target: Language, reads: [Language]) -> Language? {
@@ -86,20 +94,7 @@ fn Model.picked(self, picks: [Pick]) -> List<Int> {
 // Takes a step in both, and expects the section to accept it just if the model does.
 fn take_step(edit section: Section, edit model: Model, step: Step) {
   match step {
-    :state(language, picks) => {
-      replaces = model.picked(picks)
-      is_valid = replaces.all(fact => model.standing().any(standing => {
-        fact == standing or model.outdated(language, standing).has(fact)
-      }))
-
-      var known = model.known(language)
-      known[model.revisions.size + 1] = 0
-      expect accepts(edit section, language, :fact(NewFact { summary: "news", replaces }))
-        == is_valid
-      if is_valid {
-        model.revisions.push(Revision { language, known, is_fact: true, replaces })
-      }
-    }
+    :state(language, picks) => state(edit section, edit model, language, model.picked(picks))
     :reword(language) => {
       is_valid = model.revisions.any(revision => revision.language == language)
       expect accepts(edit section, language, :wording) == is_valid
@@ -132,6 +127,17 @@ fn take_step(edit section: Section, edit model: Model, step: Step) {
       }
     }
   }
+}
+
+fn state(edit section: Section, edit model: Model, language: Language, replaces: List<Int>) {
+  allowed = model.standing() + model.still_stated(language)
+  is_valid = replaces.all(fact => allowed.has(fact))
+  expect accepts(edit section, language, :fact(NewFact { summary: "news", replaces })) == is_valid
+  if not is_valid { return }
+
+  var known = model.known(language)
+  known[model.revisions.size + 1] = 0
+  model.revisions.push(Revision { language, known, is_fact: true, replaces })
 }
 
 fn translate(
@@ -182,5 +188,91 @@ test "a section agrees with its whole history" (steps: Steps, reads: [Language; 
         expect section.facts[fact].outdated_in(language) == model.outdated(language, fact)
       }
     }
+  }
+}
+
+// Few of those steps correct a fact twice. These do little else, and are never refused. A pick
+// counts round the facts that the version states, or that it lacks.
+type Correction = add(Language) | correct(Language, Pick, also: Picks) | carry(Language, Pick)
+type Corrections = List<Correction> where it.size <= 30
+
+// Takes a step in both, and returns the version that changed and the fact that it took in.
+fn take_correction(edit section: Section, edit model: Model, step: Correction) -> (Language, Int)? {
+  match step {
+    :add(language) => {
+      state(edit section, edit model, language, [])
+      (language, section.last_edit)
+    }
+    :correct(language, pick, also) => {
+      own = try pick_from(model.still_stated(language), pick)
+      others = also.filter_map(other => pick_from(model.standing(), other))
+      state(edit section, edit model, language, [own] + others)
+      (language, section.last_edit)
+    }
+    :carry(language, pick) => {
+      fact = try pick_from(model.lacking(language), pick)
+      translate(edit section, edit model, language, fact, [fact])
+      (language, fact)
+    }
+  }
+}
+
+fn pick_from(facts: [Int], pick: Pick) -> Int? {
+  if facts.is_empty() { none } else { facts[pick % facts.size] }
+}
+
+// Returns a section in which every version states fact 1.
+fn shared_start() -> (Section, Model) {
+  var section = Section(), model = Model {}
+  state(edit section, edit model, :de, [])
+  for language in [Language.fr, :it, :rm] { translate(edit section, edit model, language, 1, [1]) }
+  (section, model)
+}
+
+test "however corrections fork and join, what's outdated and what may be replaced follow the history" (
+  steps: Corrections,
+) {
+  var (section, model) = shared_start()
+  for step in steps {
+    _ = take_correction(edit section, edit model, step)
+    for language in Language.all {
+      for fact in model.lacking(language) {
+        expect section.facts[fact].outdated_in(language) == model.outdated(language, fact)
+      }
+
+      allowed = model.standing() + model.still_stated(language)
+      for number in 1..=section.last_edit {
+        var tried = copy section
+        correction = NewFact { summary: "news", replaces: [number] }
+        expect accepts(edit tried, language, :fact(correction)) == allowed.has(number)
+      }
+    }
+  }
+}
+
+// This doesn't ask the model what's outdated. Each text is kept as a list of the facts that it
+// says.
+test "a translator who does as they're told finds all they're to drop, and leaves nothing replaced" (
+  steps: Corrections,
+) {
+  var (section, model) = shared_start()
+  var texts = per_language(_ => Set.of([1]))
+  for step in steps {
+    before = copy section
+    (language, fact) = take_correction(edit section, edit model, step) else continue
+    replaced = model.replaced_by(fact)
+    edit text = texts.at(language)
+    if step is :carry(_, _) {
+      for outdated in before.facts[fact].outdated_in(language) {
+        expect text.has(outdated) and replaced.has(outdated)
+        text.retain(other => other != outdated)
+      }
+
+      expect not text.has_any(replaced)
+    } else {
+      text.retain(other => not replaced.has(other))  // Staff know what they're correcting.
+    }
+
+    text.add(fact)
   }
 }
