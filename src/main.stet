@@ -15,6 +15,7 @@ import ./editing
 import ./pharmacies
 import ./reading
 import ./state { database }
+import ./upgrade
 import ./work
 
 fn add_routes(edit router: http.Router<Text>) {
@@ -44,6 +45,7 @@ pub fn main() {
   // Check the settings first, since opening the data may upgrade it, and that can't be undone.
   http_config.validate(host)
   with saved_state.Store = database.open() {
+    upgrade.restore_statements()
     members.add_admin_from_env("ADMIN_NAME", "ADMIN_PASSWORD", database)
     cores.each(config.core_count(port), _ => {
       http.serve(

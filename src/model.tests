@@ -185,7 +185,7 @@ test "a section agrees with its whole history" (steps: Steps, reads: [Language; 
       expect sources.best_source(section, language, reads) == model.best_source(language, reads)
       for fact in standing {
         expect section.facts[fact].hops_to(language) == model.known(language).get(fact)
-        expect section.facts[fact].outdated_in(language) == model.outdated(language, fact)
+        expect section.statements.outdated(language, fact) == model.outdated(language, fact)
       }
     }
   }
@@ -237,7 +237,7 @@ test "however corrections fork and join, what's outdated and what may be replace
     _ = take_correction(edit section, edit model, step)
     for language in Language.all {
       for fact in model.lacking(language) {
-        expect section.facts[fact].outdated_in(language) == model.outdated(language, fact)
+        expect section.statements.outdated(language, fact) == model.outdated(language, fact)
       }
 
       allowed = model.standing() + model.still_stated(language)
@@ -263,7 +263,7 @@ test "a translator who does as they're told finds all they're to drop, and leave
     replaced = model.replaced_by(fact)
     edit text = texts.at(language)
     if step is :carry(_, _) {
-      for outdated in before.facts[fact].outdated_in(language) {
+      for outdated in before.statements.outdated(language, fact) {
         expect text.has(outdated) and replaced.has(outdated)
         text.retain(other => other != outdated)
       }

@@ -7,6 +7,7 @@
 import json { Json }
 import server/store
 import ./languages { Language, PerLanguage, per_language }
+import ./statements { Statements }
 import ./texts { Line, Prose }
 
 pub const max_standing_facts = 200
@@ -36,9 +37,8 @@ pub type Refusal =
 pub data Version { revision: Int, text: Prose }
 
 // Whether a version includes a fact. `since` is its first revision that did, and `hops` is how many
-// translations the fact went through to get there. `outdated` has the older facts that the version
-// still states, and has to drop when it takes this one in.
-pub type Coverage = included(since: Int, hops: Int) | lacking(outdated: List<Int>)
+// translations the fact went through to get there.
+pub type Coverage = included(since: Int, hops: Int) | lacking
 
 // `unaware_of` has the earlier facts that the author's version lacked, less those that staff have
 // since found compatible. Each is a conflict for as long as it stands.
@@ -49,14 +49,33 @@ pub data Fact {
   unaware_of: List<Int>,
 }
 
+pub Fact is store.Row {
+  version = 2
+  fn upgrade(take old: FactV1) -> Fact {
+    coverage = per_language(language => match old.coverage.at(language) {
+      :included(since, hops) => Coverage.included(since, hops)
+      :lacking(_) => :lacking
+    })
+
+    Fact { summary: old.summary, origin: old.origin, coverage, unaware_of: old.unaware_of }
+  }
+}
+
+// A fact as it was first saved. Its `outdated` lists can't be trusted, so upgrade.stet goes by the
+// history instead.
+data FactV1 {
+  summary: Line,
+  origin: Language,
+  coverage: PerLanguage<CoverageV1>,
+  unaware_of: List<Int>,
+}
+
+type CoverageV1 = included(since: Int, hops: Int) | lacking(outdated: List<Int>)
+
 pub fn Fact.is_in(self, language: Language) -> Bool { @coverage.at(language) is :included(_, _) }
 
 pub fn Fact.hops_to(self, language: Language) -> Int? {
   if @coverage.at(language) is :included(_, hops) { hops } else { none }
-}
-
-pub fn Fact.outdated_in(self, language: Language) -> List<Int> {
-  if @coverage.at(language) is :lacking(outdated) { outdated } else { [] }
 }
 
 fn Fact.was_in(self, language: Language, revision: Int) -> Bool {
@@ -73,6 +92,7 @@ pub type Section {
     rm: none,
   },
   pub readonly facts: Map<Int, Fact> = Map(),
+  pub readonly statements: Statements = Statements(),
 }
   claim every number, _ in @facts { number <= @last_edit }
   // A fact is never work for the language that it was written in.
@@ -81,6 +101,13 @@ pub type Section {
 pub Section is store.Row
 
 pub fn Section.new() -> Section { Section {} }
+
+// This is only for a section that was saved without them.
+pub fn Section.restore_statements(edit self, take statements: Statements) {
+  require @statements.is_empty()
+
+  @statements = statements
+}
 
 // Returns 0 if the language has no text yet.
 pub fn Section.revision(self, language: Language) -> Int { @versions.at(language)?.revision else 0 }
@@ -287,20 +314,27 @@ pub fn Section.apply(edit self, new: Edit) {
   if new.base != @revision(new.language) { fail Refusal.stale_base }
   number = @last_edit + 1
   match new.change {
-    :fact(fact) => add_fact(edit @facts, number, new.language, fact)
+    :fact(fact) => add_fact(edit @facts, @statements, number, new.language, fact)
     :wording => if @versions.at(new.language) is none { fail Refusal.no_text }
     :translation(translation) => translate(edit @facts, number, new.language, translation)
   }
 
   @last_edit = number
   @versions.at(new.language) = Version { revision: number, text: new.text }
+  @statements.record(number, new.language, new.change)
+  @statements.forget_unstated()
 }
 
-fn add_fact(edit facts: Map<Int, Fact>, number: Int, origin: Language, new: NewFact) {
+fn add_fact(
+  edit facts: Map<Int, Fact>,
+  statements: Statements,
+  number: Int,
+  origin: Language,
+  new: NewFact,
+) {
   // The author may be correcting what another language has corrected already. That's accepted, and
   // the two corrections are then in conflict.
-  outdated = facts.values().flat_map(fact => fact.outdated_in(origin))
-  if not new.replaces.all(other => facts.has(other) or outdated.has(other)) {
+  if not new.replaces.all(other => facts.has(other) or statements.states(origin, other)) {
     fail Refusal.not_standing
   }
 
@@ -309,28 +343,11 @@ fn add_fact(edit facts: Map<Int, Fact>, number: Int, origin: Language, new: NewF
 
   unaware_of = kept.filter(other => not facts[other].is_in(origin))
   coverage = per_language(language => {
-    if language == origin { return Coverage.included(number, 0) }
-    :lacking(still_stated(facts, new.replaces, language))
+    if language == origin { Coverage.included(number, 0) } else { :lacking }
   })
 
   facts.retain((other, _) => not new.replaces.has(other))
   facts[number] = Fact { summary: new.summary, origin, coverage, unaware_of }
-}
-
-// Returns what a version says that's no longer true once these facts are replaced. If it never got
-// one of them, it still states whatever that one replaced.
-fn still_stated(facts: Map<Int, Fact>, replaced: [Int], language: Language) -> List<Int> {
-  var stated = List<Int>()
-  for number, fact in facts {
-    if not replaced.has(number) { continue }
-    match fact.coverage.at(language) {
-      :included(_, _) => stated.push(number)
-      :lacking(outdated) => stated.extend(outdated)
-    }
-  }
-
-  stated.sort()
-  stated
 }
 
 fn translate(

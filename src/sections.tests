@@ -100,8 +100,8 @@ test "a version that missed a correction is still told what it has to drop" {
   _ = carry(edit section, :de, :fr, [first])
   second = state_fact(edit section, :de, replaces: [first, first])
   third = state_fact(edit section, :de, replaces: [second])
-  expect section.facts[third].coverage.fr == :lacking([first])
-  expect section.facts[third].coverage.rm == :lacking([])
+  expect section.lacking(:fr) == [third] and section.statements.outdated(:fr, third) == [first]
+  expect section.lacking(:rm) == [third] and section.statements.outdated(:rm, third).is_empty()
 }
 
 test "facts that were written independently conflict, even once both are translated" {

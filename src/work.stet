@@ -38,7 +38,7 @@ fn task(section: Section, language: Language, reads: [Language]) -> Task? {
       fact: number,
       origin: fact.origin,
       summary: fact.summary,
-      outdated: fact.outdated_in(language),
+      outdated: section.statements.outdated(language, number),
       included_in: Language.all.filter(other => fact.is_in(other)),
     }
   })
