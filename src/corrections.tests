@@ -1,22 +1,8 @@
 // What translators are told to drop when a fact has been corrected in several languages.
-import json { Json }
 import server/scenarios
-import ./scenes { Directory, assign, fact, translation, with_directory, wording }
+import ./scenes { Directory, fact, translation, with_directory, wording }
 
 with scenarios
-
-data Task is Json { language: Text, lacks: List<Lacked> }
-data Lacked { fact: Int, outdated: List<Int> }
-
-// Returns the work in all four languages. "it: 4 [1]" means that Italian lacks fact 4, and has to
-// drop fact 1 for it.
-fn work(chur: Directory) -> List<Text> {
-  expect assign(chur.admin, chur.translator, `{"writes":["de","fr","it","rm"]}`).status() == 200
-  tasks = json.decode<List<Task>>(chur.translator.get("/work").json_at("items.0.tasks"))
-  tasks.map(task => {
-    "{task.language}: {task.lacks.map(lacked => "{lacked.fact} {lacked.outdated}").join(", ")}"
-  })
-}
 
 // Three versions state fact 1, and then two correct it independently, with facts 4 and 5.
 fn correct_twice(chur: Directory, is_german_first: Bool = true) {
@@ -29,12 +15,12 @@ test "each of two corrections drops the old fact, from just the versions that st
   with_directory(chur => {
     correct_twice(chur)
     expected: List<Text> = ["de: 5 []", "fr: 4 []", "it: 4 [1], 5 [1]", "rm: 4 [], 5 []"]
-    expect work(chur) == expected
+    expect chur.work() == expected
 
     chur.make([wording("it", 3)])
-    expect work(chur) == expected
+    expect chur.work() == expected
     expect chur.staff.post("{chur.section()}/reconciliations", `{"facts":[4,5]}`).status() == 204
-    expect work(chur) == expected
+    expect chur.work() == expected
   })
 }
 
@@ -43,14 +29,14 @@ test "once either correction is translated, the other has nothing left to drop" 
   with_directory(chur => {
     correct_twice(chur)
     chur.make([translation("it", 3, carried, [carried])])
-    expect work(chur) == ["de: 5 []", "fr: 4 []", "it: {other} []", "rm: 4 [], 5 []"]
+    expect chur.work() == ["de: 5 []", "fr: 4 []", "it: {other} []", "rm: 4 [], 5 []"]
   })
 }
 
 test "it doesn't matter which language corrects first" {
   with_directory(chur => {
     correct_twice(chur, is_german_first: false)
-    expect work(chur) == ["de: 4 []", "fr: 5 []", "it: 4 [1], 5 [1]", "rm: 4 [], 5 []"]
+    expect chur.work() == ["de: 4 []", "fr: 5 []", "it: 4 [1], 5 [1]", "rm: 4 [], 5 []"]
   })
 }
 
@@ -69,7 +55,7 @@ test "a version that still states a replaced fact may correct it too" {
     reply = chur.staff.post(chur.edits(), fact("it", 3, "21:00", replaces: [1]))
     expect reply.status() == 201 and reply.int_at("revision") == 6
     expect reply.json_at("conflicts_with") == "[4,5]"
-    expect work(chur)
+    expect chur.work()
       == ["de: 5 [], 6 []", "fr: 4 [], 6 []", "it: 4 [], 5 []", "rm: 4 [], 5 [], 6 []"]
   })
 }
@@ -79,7 +65,7 @@ test "a fact that settles two corrections drops what each version states, once" 
     correct_twice(chur)
     settled = chur.staff.post(chur.edits(), fact("de", 4, "19:30", replaces: [4, 5]))
     expect settled.json_at("current") == "true"
-    expect work(chur) == ["fr: 6 [5]", "it: 6 [1]", "rm: 6 []"]
+    expect chur.work() == ["fr: 6 [5]", "it: 6 [1]", "rm: 6 []"]
   })
 }
 
@@ -88,6 +74,6 @@ test "both corrections of a fact that a version never had drop what that fact re
     chur.make([fact("de", 0, "18:00"), translation("it", 0, 1, [1])])
     chur.make([fact("de", 1, "19:00", replaces: [1]), translation("fr", 0, 3, [3])])
     chur.make([fact("de", 3, "20:00", replaces: [3]), fact("fr", 4, "21:00", replaces: [3])])
-    expect work(chur) == ["de: 6 []", "fr: 5 []", "it: 5 [1], 6 [1]", "rm: 5 [], 6 []"]
+    expect chur.work() == ["de: 6 []", "fr: 5 []", "it: 5 [1], 6 [1]", "rm: 5 [], 6 []"]
   })
 }

@@ -1,5 +1,5 @@
 // Steps that the tests of the routes share.
-import json
+import json { Json }
 import server/scenarios { Reply, TestClient, anonymous, as_user }
 import ./main
 
@@ -48,6 +48,19 @@ pub fn Directory.edits(self, name: Str = "access") -> Text { "{@section(name)}/e
 // Has the staff make these edits.
 pub fn Directory.make(self, forms: [Text], name: Str = "access") {
   for form in forms { expect @staff.post(@edits(name), form).status() == 201 }
+}
+
+data Task is Json { language: Text, lacks: List<Lacked> }
+data Lacked { fact: Int, outdated: List<Int> }
+
+// Returns the work in all four languages. "it: 4 [1]" means that Italian lacks fact 4, and has to
+// drop fact 1 for it.
+pub fn Directory.work(self) -> List<Text> {
+  expect assign(@admin, @translator, `{"writes":["de","fr","it","rm"]}`).status() == 200
+  tasks = json.decode<List<Task>>(@translator.get("/work").json_at("items.0.tasks"))
+  tasks.map(task => {
+    "{task.language}: {task.lacks.map(lacked => "{lacked.fact} {lacked.outdated}").join(", ")}"
+  })
 }
 
 pub fn fact(language: Str, base: Int, text: Str, replaces: List<Int> = []) -> Text {

@@ -1,0 +1,58 @@
+import server/scenarios { anonymous, becomes_true, kill, start }
+import ./main
+import ./scenes { Directory, fact, log_in, translation }
+
+with scenarios
+
+// The first release wrote this folder. It has one section, in which:
+//   1. German states a fact, and 2. Italian translates it.
+//   3. German replaces fact 1, and 4. French translates that.
+//   5. German replaces fact 3, and 6. so does French.
+//   7. French replaces fact 3 again, which would be refused today.
+// Facts 5 and 6 were then reconciled. That release had French drop fact 3 for fact 5, and Italian
+// drop nothing for 6 or 7.
+const old_data = embed "../test/old-data/"
+
+// Runs the scene with that folder, before any server has started on it.
+fn with_old_data(scene: fn()) {
+  // A real password hash doesn't match in a scene, so this adds another admin.
+  settings: List<Str> = ["DATA=.", "ADMIN_NAME=deputy", "ADMIN_PASSWORD=deputy password"]
+  scenarios.run(main.main, autostart: false, settings: settings, files: old_data, scene)
+}
+
+fn old_directory() -> Directory {
+  admin = log_in("deputy")
+  pharmacy = admin.get("/pharmacies").text_at("items.0.id")
+  Directory { admin, staff: admin, translator: admin, pharmacy }
+}
+
+test "whatever fails at the first start, an old section's work is right" {
+  with_old_data(() => {
+    simulate(() => start([]))
+    expect becomes_true(1m, () => anonymous().get("/healthz").end is :status(200))
+    start([])  // A fault may have kept the admin from being added, which only logs a warning.
+    expect old_directory().work()
+      == ["de: 6 [], 7 []", "fr: 5 []", "it: 5 [1], 6 [1], 7 [1]", "rm: 5 [], 6 [], 7 []"]
+  })
+}
+
+test "an old section keeps its conflicts and its history, and takes new edits" {
+  with_old_data(() => {
+    start([])
+    chur = old_directory()
+    shown = chur.staff.get(chur.section())
+    expect shown.json_at("facts.1.conflicts_with") == "[]"
+    expect shown.json_at("facts.2.conflicts_with") == "[5]"
+    expect chur.staff.get(chur.edits()).int_at("items.size") == 7
+
+    again = chur.staff.post(chur.edits(), fact("fr", 7, "22:00", replaces: [3]))
+    expect again.text_at("error") == "not_standing"
+    too_early = chur.staff.post(chur.edits(), translation("it", 2, 6, [7]))
+    expect too_early.text_at("error") == "not_in_source"
+
+    chur.make([translation("it", 2, 7, [7])])
+    kill()
+    start([])
+    expect chur.work() == ["de: 6 [], 7 []", "fr: 5 []", "it: 5 [], 6 []", "rm: 5 [], 6 [], 7 []"]
+  })
+}

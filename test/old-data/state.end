@@ -1,0 +1,2 @@
+
+1797372010 7670 17 2 4126

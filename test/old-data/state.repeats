@@ -1,0 +1,1 @@
+Ï¶ ü‰úæËãÏÅ)vMm©È“èk„®%ÿþµ™–Fo4R
