@@ -233,6 +233,15 @@ pub fn Section.apply(edit self, new: Edit) {
     succeeds
   }
 
+  // It may replace a fact that no longer stands just if its own version still states that.
+  claim if new.change is :fact(fact)
+      and new.base == (old self).revision(new.language)
+      and (old @facts).size < 200 {
+    succeeds == every number in fact.replaces {
+      (old @facts).has(number) or (old @statements).states(new.language, number)
+    }
+  }
+
   // A new fact is work for exactly the other three languages.
   claim if succeeds and new.change is :fact(_) {
     credited_since(@facts, new.language, @last_edit) == @last_edit
