@@ -50,6 +50,32 @@ fn fill_section(api: web.Client, pharmacy: Str) {
   }
 }
 
+// Makes an edit to the section "times", and returns its revision.
+fn send(api: web.Client, pharmacy: Str, language: Str, base: Int, take change: json.Writer) -> Int {
+  form = change.put("language", language).put("base", base).put("text", "text").finish()
+  api.post_json<Outcome>("/pharmacies/{pharmacy}/sections/times/edits", form).revision
+}
+
+fn fact(replaces: List<Int>) -> json.Writer {
+  json.object().put("kind", "fact").put("summary", "news").put("replaces", replaces)
+}
+
+// Italian states a full section, and German replaces it all. German and French then correct that
+// independently, again and again, until each of 200 standing facts replaces each of Italian's.
+fn fork_section(api: web.Client, pharmacy: Str) {
+  for base in 0..most_facts { _ = send(api, pharmacy, "it", base, fact([])) }
+
+  var german = send(api, pharmacy, "de", 0, fact(List.filled_by(most_facts, at => at + 1)))
+  var french = 0
+  for _ in 1..most_facts {
+    carried =
+      json.object().put("kind", "translation").put("source_revision", german).put("facts", [german])
+    french = send(api, pharmacy, "fr", french, carried)
+    french = send(api, pharmacy, "fr", french, fact([german]))
+    german = send(api, pharmacy, "de", german, fact([german]))
+  }
+}
+
 fn main() {
   url = settings.url("URL") else panic("URL isn't set")
   var api = web.Client { site: web.site(url) }, server = start()
@@ -66,6 +92,7 @@ fn main() {
   })
 
   fill_section(api, pharmacy)
+  fork_section(api, pharmacy)
 
   _ = exec.stop(server, :kill, 0s)
   server = start()
@@ -74,6 +101,14 @@ fn main() {
   task = work.at("items").item(0).at("tasks").item(3)
   check(task.at("lacks").items().count() == 150, "Romansh should lack the other languages' facts")
   check(task.at("source").at("facts").items().count() == 50, "its source should supply 50 of them")
+
+  // A page is cut short when its rows are large, so the second section has one of its own.
+  rest = json.parse(api.get("/work?from={work.at("next").text()}").body)
+  italian = rest.at("items").item(0).at("tasks").item(2).at("lacks")
+  check(italian.items().count() == most_facts, "Italian should lack every correction")
+  for lacked in italian.items() {
+    check(lacked.at("outdated").items().count() == most_facts, "each should drop all of its facts")
+  }
 
   conflicts = json.parse(api.get("/conflicts").body)
   last = conflicts.at("items").item(0).at("facts").item(most_facts - 1)
