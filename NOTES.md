@@ -1,10 +1,7 @@
 # Notes
 
 ## Open questions for the owner
-- **When does a fact stop standing?** The spec doesn't say. Here it stands until a later fact names it as replaced. Taking a fact back is itself a new fact, since the texts that state it have to change.
-- **Is a version current while two of its facts are in conflict?** Here it is, if it includes them both. The section is marked `disputed` beside it, so that a reader can be warned.
-- **Who may edit?** The spec names local staff and translators, but no accounts. Here anyone may read and sign up, and an account can change nothing until an admin gives it pharmacies or languages.
-- **Who checks that an edit is what it says it is?** Nobody. The service can't read the texts, so a new fact that's sent as a wording fix goes untracked.
+None.
 
 ## What must always hold
 1. Translating a change never sends it back as work for its original language, and makes no new work for any other.
@@ -14,10 +11,16 @@
 5. Independent changes to a section never go unnoticed. Nobody overwrites a text that they haven't seen, and a fact that's written without another stays in conflict with it until staff settle that.
 6. A translator sees all of their outstanding work, and is only sent to a source that they can read.
 7. Only a pharmacy's own staff and the admins change its facts, and an accepted edit is never lost or rewritten.
+8. Whichever correction a translator carries over, they're told everything in their text that it replaces.
+9. Nobody is told to drop a fact that their version has already had corrected.
 
 ## Other rules that a user would notice
+- A fact stands until a later fact names it as replaced. Taking a fact back is itself a new fact, since the texts that state it have to change.
+- A version that includes both sides of a conflict is current, and its section is `disputed`.
+- Anyone may read and sign up, and an account can change nothing until an admin gives it pharmacies or languages.
+- An edit is trusted to be what it declares, so a new fact that's sent as a wording fix goes untracked.
 - A replaced fact can't be translated any more, even by someone who had already begun.
-- Staff may replace a fact that another language has already replaced, if their own version hasn't had that correction. The two corrections are then in conflict.
+- Staff may replace a fact that no longer stands only if their own version still states it, and otherwise get `not_standing`. The corrections are then in conflict.
 - Staff may replace a standing fact that their own version lacks, as when they settle a conflict. It's then up to them to drop from their text whatever that fact had replaced.
 - Translating both sides of a conflict into one text doesn't settle it.
 - A conflict is listed once, at the later of its two facts. A reconciliation isn't an edit, so it has no revision and isn't in the history.
