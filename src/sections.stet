@@ -162,10 +162,8 @@ pub fn Section.conflicts_of(self, later: Int) -> List<Int> {
 }
 
 pub fn Section.is_disputed(self) -> Bool {
-  claim every earlier: Int {
-    every later: Int {
-      if @in_conflict(earlier, later) { result }
-    }
+  claim result == any earlier: Int {
+    any later: Int { @in_conflict(earlier, later) }
   }
 
   @facts.any((number, _) => not @conflicts_of(number).is_empty())
@@ -174,6 +172,13 @@ pub fn Section.is_disputed(self) -> Bool {
 // Settles the conflicts among these facts, which staff have found to be all true together.
 pub fn Section.reconcile(edit self, compatible: [Int]) {
   claim if fails { identical(self, old self) }
+
+  // It's accepted just if they all stand, and two of them are in conflict.
+  claim succeeds
+    == (compatible.all(number => (old @facts).has(number)) and any later in compatible {
+      any earlier in compatible { (old self).in_conflict(earlier, later) }
+    })
+
   claim if succeeds {
     every earlier: Int {
       every later: Int {
@@ -190,6 +195,14 @@ pub fn Section.reconcile(edit self, compatible: [Int]) {
       @lacks(language, number) == (old self).lacks(language, number)
         and credited_since(@facts, language, number) == credited_since(old @facts, language, number)
     }
+  }
+
+  // Only conflicts change: no text, no revision, no fact, and nothing that a version still states.
+  claim @last_edit == old @last_edit and @versions == old @versions
+  claim identical(@statements, old @statements)
+  claim @facts.keys() == (old @facts).keys()
+  claim every number, fact in @facts {
+    fact == Fact { ..(old @facts)[number], unaware_of: fact.unaware_of }
   }
 
   if not compatible.all(number => @facts.has(number)) { fail Refusal.not_standing }
@@ -240,6 +253,16 @@ pub fn Section.apply(edit self, new: Edit) {
     succeeds == every number in fact.replaces {
       (old @facts).has(number) or (old @statements).states(new.language, number)
     }
+  }
+
+  // A full section can still be corrected, but can't grow.
+  claim if new.change is :fact(fact)
+      and new.base == (old self).revision(new.language)
+      and (old @facts).size == 200 {
+    succeeds
+      == (fact.replaces.any(number => (old @facts).has(number)) and every number in fact.replaces {
+        (old @facts).has(number) or (old @statements).states(new.language, number)
+      })
   }
 
   // A new fact is work for exactly the other three languages.
