@@ -10,6 +10,8 @@ import ./languages { Language, PerLanguage, per_language }
 import ./statements { Statements }
 import ./texts { Line, Prose }
 
+part consistency
+
 pub const max_standing_facts = 200
 
 // `base` is the revision of the version that the editor started from, or 0 if it had no text.
@@ -97,10 +99,17 @@ pub type Section {
   claim every number, _ in @facts { number <= @last_edit }
   // A fact is never work for the language that it was written in.
   claim every _, fact in @facts { fact.is_in(fact.origin) }
+  claim every method except [restore_statements] {
+    if (old self).is_consistent() { @is_consistent() }
+  }
 
 pub Section is store.Row
 
-pub fn Section.new() -> Section { Section {} }
+pub fn Section.new() -> Section {
+  claim result.is_consistent()
+
+  Section {}
+}
 
 // This is only for a section that was saved without them.
 pub fn Section.restore_statements(edit self, take statements: Statements) {
@@ -343,6 +352,9 @@ pub fn Section.apply(edit self, new: Edit) {
     }
   }
 
+  // Its version then states what it took in, and no longer what that replaces.
+  claim if succeeds and (old self).is_consistent() { @results_from(old self, new) }
+
   if new.base != @revision(new.language) { fail Refusal.stale_base }
   number = @last_edit + 1
   match new.change {
@@ -355,6 +367,14 @@ pub fn Section.apply(edit self, new: Edit) {
   @versions.at(new.language) = Version { revision: number, text: new.text }
   @statements.record(number, new.language, new.change)
   @statements.forget_unstated()
+  prove if (old self).is_consistent() {
+    @statements.has_recorded(old @statements, @last_edit, new.language, new.change)
+  }
+
+  prove if (old self).is_consistent() { @results_from(old self, new) }
+  prove if (old self).is_consistent() { @is_consistent() } by {
+    edit_keeps_consistency(old self, self, new)
+  }
 }
 
 fn add_fact(

@@ -22,13 +22,115 @@ pub fn Statements.states(self, language: Language, number: Int) -> Bool {
   @facts.get(number) is some(fact) and fact.stated_in.at(language)
 }
 
+pub spec fn Statements.is_stated(self, number: Int) -> Bool {
+  @states(:de, number) or @states(:fr, number) or @states(:it, number) or @states(:rm, number)
+}
+
+// Whether it's on record that one fact replaces another.
+pub spec fn Statements.links(self, later: Int, earlier: Int) -> Bool {
+  @facts.get(later) is some(fact) and fact.replaces.has(earlier)
+}
+
+// Whether a fact is one of these, or is replaced by one.
+pub spec fn Statements.reaches(self, numbers: [Int], earlier: Int) -> Bool {
+  numbers.has(earlier) or any number in numbers { @links(number, earlier) }
+}
+
 // Returns what a version has to drop when it takes in this standing fact.
 pub fn Statements.outdated(self, language: Language, number: Int) -> List<Int> {
+  claim every earlier: Int {
+    result.has(earlier) == (@links(number, earlier) and @states(language, earlier))
+  }
+
   @facts[number].replaces.filter(earlier => @states(language, earlier))
+}
+
+// A new fact has to have a new number, and no translated fact may replace another.
+spec fn Statements.can_record(self, revision: Int, change: Change) -> Bool {
+  match change {
+    :fact(_) => not @is_stated(revision)
+    :wording => true
+    :translation(translation) => @are_unlinked(translation.facts)
+  }
+}
+
+spec fn Statements.are_unlinked(self, numbers: [Int]) -> Bool {
+  every later in numbers {
+    every earlier in numbers { not @links(later, earlier) }
+  }
+}
+
+// Whether this is what an edit makes of `was`.
+pub spec fn Statements.has_recorded(
+  self,
+  was: Statements,
+  revision: Int,
+  language: Language,
+  change: Change,
+) -> Bool {
+  match change {
+    :fact(fact) => @has_exchanged(was, language, [revision], fact.replaces)
+      and @has_linked(was, revision, fact.replaces)
+    :wording => @has_exchanged(was, language, [], []) and @keeps_links(was)
+    :translation(translation) =>
+      @has_exchanged(was, language, translation.facts, translation.facts) and @keeps_links(was)
+  }
+}
+
+// One version states `taken` in place of all that `replaced` reaches, and nothing else is
+// different.
+spec fn Statements.has_exchanged(
+  self,
+  was: Statements,
+  version: Language,
+  taken: [Int],
+  replaced: [Int],
+) -> Bool {
+  every language: Language {
+    every number: Int {
+      @states(language, number)
+        == if language == version {
+          taken.has(number) or (was.states(language, number) and not was.reaches(replaced, number))
+        } else {
+          was.states(language, number)
+        }
+    }
+  }
+}
+
+// The new fact is linked to all that's still stated of what `replaced` reaches.
+spec fn Statements.has_linked(self, was: Statements, new: Int, replaced: [Int]) -> Bool {
+  every later: Int {
+    every earlier: Int {
+      if later == new {
+        @links(later, earlier) == (was.is_stated(earlier) and was.reaches(replaced, earlier))
+      } else {
+        not @is_stated(later) or @links(later, earlier) == was.links(later, earlier)
+      }
+    }
+  }
+}
+
+spec fn Statements.keeps_links(self, was: Statements) -> Bool {
+  every later: Int {
+    every earlier: Int {
+      if @is_stated(later) { @links(later, earlier) == was.links(later, earlier) }
+    }
+  }
+}
+
+spec fn Statements.has_links_of(self, was: Statements) -> Bool {
+  every later: Int {
+    every earlier: Int { @links(later, earlier) == was.links(later, earlier) }
+  }
 }
 
 // Follows an edit that the section has accepted.
 pub fn Statements.record(edit self, revision: Int, language: Language, change: Change) {
+  claim if (old self).can_record(revision, change) {
+    @has_recorded(old self, revision, language, change)
+  }
+
   match change {
     :fact(fact) => {
       replaces = @chain(fact.replaces)
@@ -36,22 +138,65 @@ pub fn Statements.record(edit self, revision: Int, language: Language, change: C
       @take_in(language, revision)
     }
     :wording => {}
-    :translation(translation) => for number in translation.facts { @take_in(language, number) }
+    :translation(translation) => for done, number in translation.facts {
+      invariant @has_links_of(old self)
+      invariant if (old self).are_unlinked(translation.facts) {
+        @has_exchanged(old self, language, translation.facts[..done], translation.facts[..done])
+      }
+
+      @take_in(language, number)
+    }
   }
 }
 
 // Returns those of these facts, and of the ones that they replace, that some version still states.
 fn Statements.chain(self, replaced: [Int]) -> List<Int> {
+  claim every earlier: Int {
+    result.has(earlier) == (@is_stated(earlier) and @reaches(replaced, earlier))
+  }
+
   var found = Set.of(replaced)
-  for number in replaced { found.extend(@facts[number].replaces) }
+  for done, number in replaced {
+    invariant every earlier: Int {
+      found.has(earlier) == (replaced.has(earlier) or @reaches(replaced[..done], earlier))
+    }
+
+    found.extend(@facts[number].replaces)
+  }
+
   found.keys().filter(number => @facts.get(number) is some(fact) and fact.is_stated()).sorted()
 }
 
 fn Statements.take_in(edit self, language: Language, number: Int) {
-  for earlier in @outdated(language, number) { @facts[earlier].stated_in.at(language) = false }
+  claim @has_links_of(old self)
+  claim @has_exchanged(old self, language, [number], [number])
+
+  outdated = @outdated(language, number)
+  for done, earlier in outdated {
+    invariant @has_links_of(old self)
+    invariant every version: Language {
+      every other: Int {
+        @states(version, other)
+          == ((old self).states(version, other)
+            and not (version == language and outdated[..done].has(other)))
+      }
+    }
+
+    @facts[earlier].stated_in.at(language) = false
+  }
+
   @facts[number].stated_in.at(language) = true
 }
 
 // Keeps a section from growing with its history. A fact that no version states has been replaced,
 // so no later edit can name it.
-pub fn Statements.forget_unstated(edit self) { @facts.retain((_, fact) => fact.is_stated()) }
+pub fn Statements.forget_unstated(edit self) {
+  claim @keeps_links(old self)
+  claim every language: Language {
+    every number: Int {
+      @states(language, number) == (old self).states(language, number)
+    }
+  }
+
+  @facts.retain((_, fact) => fact.is_stated())
+}

@@ -1,0 +1,161 @@
+// What ties a section's statements to its facts, and why no edit can undo that. None of this runs.
+part of sections
+
+// Whether `statements` agrees with `facts`. This can't be a claim on the type, since the first
+// release's sections are read without their statements.
+pub spec fn Section.is_consistent(self) -> Bool {
+  @states_what_it_includes()
+    and @states_only_past_facts()
+    and @links_only_to_replaced_facts()
+    and @accounts_for_replaced_facts()
+}
+
+spec fn Section.states_what_it_includes(self) -> Bool {
+  every language: Language {
+    every number: Int {
+      if @facts.has(number) {
+        @statements.states(language, number) == @includes(language, number)
+      }
+    }
+  }
+}
+
+spec fn Section.states_only_past_facts(self) -> Bool {
+  every number: Int {
+    if @statements.is_stated(number) { number <= @last_edit }
+  }
+}
+
+// What a stated fact replaces doesn't stand, and isn't stated beside it.
+spec fn Section.links_only_to_replaced_facts(self) -> Bool {
+  every language: Language {
+    every later: Int {
+      every earlier: Int {
+        if @statements.states(language, later) and @statements.links(later, earlier) {
+          earlier < later and not @facts.has(earlier) and not @statements.states(language, earlier)
+        }
+      }
+    }
+  }
+}
+
+// Whatever is still stated either stands, or is outdated by a fact that does.
+spec fn Section.accounts_for_replaced_facts(self) -> Bool {
+  every number: Int {
+    if @statements.is_stated(number) and not @facts.has(number) {
+      any later: Int { @facts.has(later) and @statements.links(later, number) }
+    }
+  }
+}
+
+pub proof fn current_version_states_just_the_standing_facts(
+  section: Section,
+  language: Language,
+  number: Int,
+) {
+  require section.is_consistent() and section.is_current(language)
+  claim section.statements.states(language, number) == section.facts.has(number)
+}
+
+// Whether the edit with this revision writes a fact or translates it.
+pub spec fn Change.takes_in(self, revision: Int, number: Int) -> Bool {
+  match self {
+    :fact(_) => number == revision
+    :wording => false
+    :translation(translation) => translation.facts.has(number)
+  }
+}
+
+pub spec fn Change.names_as_replaced(self, number: Int) -> Bool {
+  self is :fact(fact) and fact.replaces.has(number)
+}
+
+// What an accepted edit does to the standing facts, their credits and the statements.
+pub spec fn Section.results_from(self, was: Section, new: Edit) -> Bool {
+  @last_edit == was.last_edit + 1
+    and was.permits(new)
+    and @has_facts_after(was, new.change)
+    and @has_credits_after(was, new)
+    and @statements.has_recorded(was.statements, @last_edit, new.language, new.change)
+}
+
+spec fn Section.permits(self, new: Edit) -> Bool {
+  match new.change {
+    :fact(fact) => every number in fact.replaces {
+      @facts.has(number) or @statements.states(new.language, number)
+    }
+    :wording => true
+    :translation(translation) => every number in translation.facts {
+      @lacks(new.language, number) and @source_has(translation, number)
+    }
+  }
+}
+
+spec fn Section.has_facts_after(self, was: Section, change: Change) -> Bool {
+  every number: Int {
+    @facts.has(number)
+      == if number == @last_edit {
+        change is :fact(_)
+      } else {
+        was.facts.has(number) and not change.names_as_replaced(number)
+      }
+  }
+}
+
+spec fn Section.has_credits_after(self, was: Section, new: Edit) -> Bool {
+  every language: Language {
+    every number: Int {
+      if @facts.has(number) {
+        credited_since(@facts, language, number)
+          == if language == new.language and new.change.takes_in(@last_edit, number) {
+            some(@last_edit)
+          } else {
+            credited_since(was.facts, language, number)
+          }
+      }
+    }
+  }
+}
+
+proof fn edit_keeps_consistency(was: Section, now: Section, new: Edit) {
+  require was.is_consistent() and now.results_from(was, new)
+  claim now.is_consistent()
+
+  prove every number: Int {
+    if was.facts.has(number) { was.statements.is_stated(number) }
+  } by {
+    prove was.includes(was.facts[number].origin, number)
+  }
+
+  prove now.states_what_it_includes() by { cases new.change }
+  prove now.states_only_past_facts() by { cases new.change }
+  prove now.links_only_to_replaced_facts() by { cases new.change }
+  prove every number: Int {
+    if now.facts.has(number) { now.statements.is_stated(number) }
+  } by {
+    prove now.includes(now.facts[number].origin, number)
+  }
+
+  // Whatever a replaced fact outdated, the new one does.
+  prove every replaced: Int {
+    every number: Int {
+      if new.change.names_as_replaced(replaced)
+          and was.statements.is_stated(number)
+          and (number == replaced or was.statements.links(replaced, number)) {
+        now.facts.has(now.last_edit) and now.statements.links(now.last_edit, number)
+      }
+    }
+  }
+
+  prove every later: Int {
+    every number: Int {
+      if was.facts.has(later)
+          and was.statements.links(later, number)
+          and not new.change.names_as_replaced(later) {
+        now.facts.has(later) and now.statements.links(later, number)
+      }
+    }
+  }
+
+  prove now.accounts_for_replaced_facts() by { cases new.change }
+}
