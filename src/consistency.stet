@@ -48,15 +48,6 @@ spec fn Section.accounts_for_replaced_facts(self) -> Bool {
   }
 }
 
-pub proof fn current_version_states_just_the_standing_facts(
-  section: Section,
-  language: Language,
-  number: Int,
-) {
-  require section.is_consistent() and section.is_current(language)
-  claim section.statements.states(language, number) == section.facts.has(number)
-}
-
 // Whether the edit with this revision writes a fact or translates it.
 pub spec fn Change.takes_in(self, revision: Int, number: Int) -> Bool {
   match self {

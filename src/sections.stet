@@ -10,7 +10,7 @@ import ./languages { Language, PerLanguage, per_language }
 import ./statements { Statements }
 import ./texts { Line, Prose }
 
-part consistency
+part consistency, history
 
 pub const max_standing_facts = 200
 
@@ -107,6 +107,7 @@ pub Section is store.Row
 
 pub fn Section.new() -> Section {
   claim result.is_consistent()
+  claim every history: List<Edit> { result.follows(history) }
 
   Section {}
 }
@@ -212,6 +213,10 @@ pub fn Section.reconcile(edit self, compatible: [Int]) {
   claim @facts.keys() == (old @facts).keys()
   claim every number, fact in @facts {
     fact == Fact { ..(old @facts)[number], unaware_of: fact.unaware_of }
+  }
+
+  claim every history: List<Edit> {
+    if (old self).follows(history) { @follows(history) }
   }
 
   if not compatible.all(number => @facts.has(number)) { fail Refusal.not_standing }
@@ -354,6 +359,15 @@ pub fn Section.apply(edit self, new: Edit) {
 
   // Its version then states what it took in, and no longer what that replaces.
   claim if succeeds and (old self).is_consistent() { @results_from(old self, new) }
+
+  // So a section goes on giving the answers that its whole history would.
+  claim every history: List<Edit> {
+    if succeeds and (old self).follows(history) and edit_at(history, @last_edit) == new {
+      @follows(history)
+    }
+  } by {
+    edit_follows_history(old self, self, new, history)
+  }
 
   if new.base != @revision(new.language) { fail Refusal.stale_base }
   number = @last_edit + 1
