@@ -51,13 +51,16 @@ pub State is saved_state.Stored {
 
     is_admin = tx.role >= access.admin_role
     listed_by_admin = pharmacies.all_changes(before.pharmacies, (_, _, _) => is_admin)
-    tx.guard_rule("only an admin lists or renames a pharmacy", listed_by_admin)
+    kept_listed_by_admin =
+      tx.keeps_rule("only an admin lists or renames a pharmacy", listed_by_admin)
+    proved require kept_listed_by_admin
 
     assigned_by_admin = assignments.all_changes(before.assignments, (member, _, new) => {
       is_admin or (member == tx.user_id and new is none)
     })
 
-    tx.guard_rule("only an admin assigns work", assigned_by_admin)
+    kept_assigned_by_admin = tx.keeps_rule("only an admin assigns work", assigned_by_admin)
+    proved require kept_assigned_by_admin
 
     facts_by_staff = sections.all_changes(before.sections, ((pharmacy, _), was, now) => {
       is_admin
@@ -65,17 +68,50 @@ pub State is saved_state.Stored {
         or decided_by_staff(was) == decided_by_staff(now)
     })
 
-    tx.guard_rule("only a pharmacy's staff and the admins change its facts", facts_by_staff)
+    kept_facts_by_staff =
+      tx.keeps_rule("only a pharmacy's staff and the admins change its facts", facts_by_staff)
+    proved require kept_facts_by_staff
+
+    within_rights = history.all_changes(before.history, ((pharmacy, _, _), _, row) => {
+      saved = row else return true
+      assignment = before.assignment(tx.user_id)
+      is_admin
+        or assignment.pharmacies.has(pharmacy)
+        or (saved.content.change is not :fact(_) and assignment.writes.has(saved.content.language))
+    })
+
+    kept_within_rights =
+      tx.keeps_rule("a translator edits only the languages that they write", within_rights)
+    proved require kept_within_rights
+
+    is_signed = history.all_changes(before.history, (_, _, row) => {
+      saved = row else return true
+      saved.author == tx.user_id and saved.at == tx.now
+    })
+
+    kept_is_signed = tx.keeps_rule("an edit has its true author and time", is_signed)
+    proved require kept_is_signed
+
+    names_source = history.all_changes(before.history, ((pharmacy, name, _), _, row) => {
+      saved = row else return true
+      :translation(translation) = saved.content.change else return true
+      before.history.get((pharmacy, name, translation.source_revision)) is some(source)
+        and source.content.language == translation.source
+    })
+
+    kept_names_source =
+      tx.keeps_rule("a translation's source is the language of its source revision", names_source)
+    proved require kept_names_source
 
     is_recorded = sections.all_changes(before.sections, (key, _, now) => {
       now is some(section) and history.count_under(key) == section.last_edit
     })
 
     tx.guard_rule("every edit is in the history", is_recorded)
-    tx.guard_rule(
-      "the history is never rewritten",
-      history.all_old_rows(before.history, _ => false),
-    )
+
+    is_fixed = history.all_old_rows(before.history, _ => false)
+    kept_is_fixed = tx.keeps_rule("the history is never rewritten", is_fixed)
+    proved require kept_is_fixed
 
     within_limit = sections.all_changes(
       before.sections,

@@ -1,33 +1,67 @@
 // These tests break each rule in `State.rules` on purpose. The routes never do, so nothing else
 // would notice if a rule were weakened or removed.
-import ./sections { Change, NewFact }
+import ./languages { Language }
+import ./sections { Change, NewFact, Translation }
 
 const key: (Text, Text) = ("chur", "access")
 
-fn add_edit(edit state: State, change: Change) {
-  var section = state.sections.get(key) else Section()
-  content = Edit { language: :de, base: section.revision(:de), text: "Rampe", change }
-  section.apply(content) catch _ { panic("the edit is valid") }
-  state.history.insert(("chur", "access", section.last_edit), SavedEdit {
-    content,
-    author: "ann",
-    at: Moment.epoch(),
-  })
+fn news() -> Change { :fact(NewFact { summary: "Rampe" }) }
 
-  state.sections.put(key, section)
+// An edit that starts from the latest text.
+fn draft(state: State, language: Language, take change: Change) -> Edit {
+  section = state.sections.get(key) else Section()
+  Edit { language, base: section.revision(language), text: "Rampe", change }
 }
 
-// Returns whether the rules let a member make this change. "chief" is an admin, and "ann" is on
-// the staff of "chur".
-fn is_allowed(member: Str, change: fn(edit State)) -> Bool {
+// Changes the section alone, and returns the edit's revision.
+fn apply(edit state: State, new: Edit) -> Int {
+  var section = state.sections.get(key) else Section()
+  section.apply(new) catch _ { panic("the edit is valid") }
+  state.sections.put(key, section)
+  section.last_edit
+}
+
+fn record(edit state: State, revision: Int, author: Str, take content: Edit) {
+  state.history.insert(("chur", "access", revision), SavedEdit {
+    content,
+    author,
+    at: Moment.epoch(),
+  })
+}
+
+fn add_edit(edit state: State, author: Str, language: Language, change: Change) {
+  new = draft(state, language, change)
+  revision = apply(edit state, new)
+  record(edit state, revision, author, new)
+}
+
+// Returns the rule that refuses a member this change, if any does. "chief" is an admin, "ann" is on
+// the staff of "chur", and "tina" writes German and Italian. Facts 1 and 2 are German, and French
+// has translated both, in revision 3.
+fn refusal(member: Str, change: fn(edit State)) -> Text? {
   var before = State {}
   before.assignments.put("ann", Assignment { pharmacies: ["chur"] })
-  add_edit(edit before, :fact(NewFact { summary: "Rampe" }))
+  before.assignments.put("bo", Assignment { pharmacies: ["davos"] })
+  before.assignments.put("tina", Assignment { reads: [:fr, :rm], writes: [:de, :it] })
+  add_edit(edit before, "ann", :de, news())
+  add_edit(edit before, "ann", :de, news())
+  add_edit(edit before, "ann", :fr, carried(:de, 2, [1, 2]))
+
   role = if member == "chief" { access.admin_role } else { 0 }
   var after = copy before, tx = saved_state.fake_tx(member, Moment.epoch(), role: role)
   change(edit after)
   saved_state.run_rules(before, after, edit tx)
-  tx.broken_rule is none
+  tx.broken_rule.map(rule => "{rule}")
+}
+
+fn carried(source: Language, source_revision: Int, take facts: List<Int>) -> Change {
+  :translation(Translation { source, source_revision, facts })
+}
+
+fn is_allowed(member: Str, change: fn(edit State)) -> Bool { refusal(member, change) is none }
+
+fn may_edit(member: Str, language: Language, change: Change) -> Bool {
+  is_allowed(member, state => add_edit(edit state, member, language, change))
 }
 
 test "only an admin lists or renames a pharmacy" {
@@ -45,10 +79,30 @@ test "only an admin assigns work, though a member who leaves takes theirs away" 
 }
 
 test "only a pharmacy's staff and the admins change its facts" {
-  news = Change.fact(NewFact { summary: "Lift" })
-  expect is_allowed(each("chief", "ann"), state => add_edit(edit state, news))
-  expect not is_allowed("bo", state => add_edit(edit state, news))
-  expect is_allowed("bo", state => add_edit(edit state, :wording))
+  expect may_edit(each("chief", "ann"), :de, news())
+  expect not may_edit(each("bo", "tina", "stranger"), :de, news())
+}
+
+test "a translator edits only the languages that they write" {
+  expect may_edit("tina", :de, :wording) and may_edit("tina", :it, carried(:de, 2, [1]))
+
+  (language, change) = each((Language.fr, Change.wording), (Language.rm, carried(:de, 2, [1])))
+  expect may_edit(each("chief", "ann"), language, change)
+  expect not may_edit(each("tina", "bo", "stranger", ""), language, change)
+}
+
+test "an edit has its true author and time" {
+  expect not is_allowed("chief", state => add_edit(edit state, "ann", :de, :wording))
+  expect not is_allowed("chief", state => {
+    add_edit(edit state, "chief", :de, :wording)
+    _ = state.history.update(("chur", "access", 4), saved => { saved.at += 1h })
+  })
+}
+
+// German had fact 1 by revision 3, so the section itself accepts each of these.
+test "a translation's source is the language of its source revision" {
+  expect may_edit("ann", :it, carried(:fr, 3, [1]))
+  expect not may_edit("ann", :it, carried(:de, each(3, 4, 99), [1]))
 }
 
 test "not even an admin loses or rewrites an edit" {
