@@ -93,7 +93,7 @@ spec fn Section.has_facts_after(self, was: Section, change: Change) -> Bool {
   }
 }
 
-spec fn Section.has_credits_after(self, was: Section, new: Edit) -> Bool {
+pub spec fn Section.has_credits_after(self, was: Section, new: Edit) -> Bool {
   every language: Language {
     every number: Int {
       if @facts.has(number) {

@@ -125,7 +125,7 @@ pub fn Section.revision(self, language: Language) -> Int { @versions.at(language
 pub fn Section.text_in(self, language: Language) -> Text? { @versions.at(language)?.text }
 
 // The first revision of a version that included this standing fact, if any has.
-spec fn credited_since(facts: Map<Int, Fact>, language: Language, number: Int) -> Int? {
+pub spec fn credited_since(facts: Map<Int, Fact>, language: Language, number: Int) -> Int? {
   fact = try facts.get(number)
   if fact.coverage.at(language) is :included(since, _) { since } else { none }
 }
@@ -356,6 +356,9 @@ pub fn Section.apply(edit self, new: Edit) {
       }
     }
   }
+
+  // Whatever its kind, an edit credits just what it takes in.
+  claim if succeeds { @has_credits_after(old self, new) }
 
   // Its version then states what it took in, and no longer what that replaces.
   claim if succeeds and (old self).is_consistent() { @results_from(old self, new) }

@@ -2,6 +2,7 @@
 import server/saved_state { Tx }
 import server/store
 import ./access { Assignment, Rights }
+import ./audit
 import ./sections { Edit, Section }
 import ./texts { Line }
 
@@ -40,6 +41,20 @@ pub fn State.remove_member(edit self, edit tx: Tx, _member: Str) { @assignments.
 fn decided_by_staff(section: Section?) -> List<(Int, Text, List<Int>)> {
   found = section else return []
   found.facts.map((number, fact) => (number, fact.summary, fact.unaware_of))
+}
+
+// Asks `explains` about each section that changed, and the edit that was recorded with that.
+fn is_explained(
+  before: State,
+  after: State,
+  explains: fn(Edit?, Section, Section) -> Bool,
+) -> Bool {
+  after.sections.all_changes(before.sections, ((pharmacy, name), was, row) => {
+    now = row else return false
+    key = (pharmacy, name, now.last_edit)
+    made = if before.history.has(key) { none } else { after.history.get(key)?.content }
+    explains(made, was else Section(), now)
+  })
 }
 
 pub State is saved_state.Stored {
@@ -109,9 +124,34 @@ pub State is saved_state.Stored {
 
     tx.guard_rule("every edit is in the history", is_recorded)
 
+    is_applied = history.all_changes(before.history, ((pharmacy, name, revision), _, _) => {
+      (before.sections.get((pharmacy, name))?.last_edit else 0) + 1 == revision
+        and sections.get((pharmacy, name))?.last_edit == revision
+    })
+
+    kept_is_applied = tx.keeps_rule("a recorded edit is its section's next", is_applied)
+    proved require kept_is_applied
+
     is_fixed = history.all_old_rows(before.history, _ => false)
     kept_is_fixed = tx.keeps_rule("the history is never rewritten", is_fixed)
     proved require kept_is_fixed
+
+    texts_match = is_explained(before, after, audit.explains_texts)
+    kept_texts = tx.keeps_rule("a text changes only by an edit on record", texts_match)
+    proved require kept_texts
+
+    facts_match = is_explained(before, after, audit.explains_facts)
+    kept_facts = tx.keeps_rule("a fact begins or ends only by an edit on record", facts_match)
+    proved require kept_facts
+
+    credits_match = is_explained(before, after, audit.explains_credits)
+    kept_credits = tx.keeps_rule("a credit changes only by an edit on record", credits_match)
+    proved require kept_credits
+
+    statements_match = is_explained(before, after, audit.explains_statements)
+    kept_statements =
+      tx.keeps_rule("what a version states changes only with an edit", statements_match)
+    proved require kept_statements
 
     within_limit = sections.all_changes(
       before.sections,

@@ -112,3 +112,71 @@ test "not even an admin loses or rewrites an edit" {
     _ = state.history.update(("chur", "access", 1), saved => { saved.author = "bo" })
   })
 }
+
+fn breaks(rule: Str, change: fn(edit State)) -> Bool {
+  refusal("chief", change) is some(broken) and broken.contains(rule)
+}
+
+// Makes one edit, and records another in its place.
+fn misrecord(edit state: State, language: Language, made: Change, falsify: fn(edit Edit)) {
+  var new = draft(state, language, made)
+  revision = apply(edit state, new)
+  falsify(edit new)
+  record(edit state, revision, "chief", new)
+}
+
+test "no edit is made without being recorded, or recorded without being made" {
+  expect breaks("every edit is in the history", state => {
+    _ = apply(edit state, draft(state, :de, :wording))
+  })
+
+  revision = each(0, 4, 5)
+  expect breaks(
+    "a recorded edit",
+    state => record(edit state, revision, "chief", draft(state, :de, :wording)),
+  )
+}
+
+test "a text changes only by an edit on record" {
+  expect breaks("a text", state => misrecord(edit state, :de, :wording, new => {
+    new.text = "Lift"
+  }))
+
+  expect breaks("a text", state => misrecord(edit state, :de, :wording, new => { new.base = 1 }))
+  expect breaks("a text", state => misrecord(edit state, :de, :wording, new => {
+    new.language = :fr
+    new.base = 3
+  }))
+}
+
+test "a fact begins or ends only by an edit on record" {
+  correction = Change.fact(NewFact { summary: "Rampe", replaces: [1] })
+  other = each(Change.wording, correction, Change.fact(NewFact { summary: "Lift" }))
+  expect breaks("a fact", state => misrecord(edit state, :de, news(), new => {
+    new.change = other
+  }))
+
+  expect breaks("a fact", state => misrecord(edit state, :de, other, new => {
+    new.change = news()
+  }))
+}
+
+test "a credit changes only by an edit on record" {
+  (one, both) = (carried(:de, 2, [1]), carried(:de, 2, [1, 2]))
+  expect breaks("a credit", state => misrecord(edit state, :it, both, new => { new.change = one }))
+  expect breaks("a credit", state => misrecord(edit state, :it, one, new => { new.change = both }))
+}
+
+// Puts in a section that has as many edits, and differs only in its last.
+fn swap_section(edit state: State, text: texts.Prose, facts: List<Int>) {
+  var other = State {}
+  for _ in 0..2 { add_edit(edit other, "ann", :de, news()) }
+  _ = apply(edit other, Edit { language: :fr, base: 0, text, change: carried(:de, 2, facts) })
+  state.sections.put(key, other.sections.get(key) else panic("it was just made"))
+}
+
+test "a section can't be swapped for another with as many edits" {
+  expect is_allowed("chief", state => swap_section(edit state, "Rampe", [1, 2]))
+  expect breaks("a text", state => swap_section(edit state, "Escalier", [1, 2]))
+  expect breaks("a credit", state => swap_section(edit state, "Rampe", [1]))
+}
