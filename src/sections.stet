@@ -116,6 +116,9 @@ pub fn Section.new() -> Section {
 pub fn Section.restore_statements(edit self, take statements: Statements) {
   require @statements.is_empty()
 
+  // So it can't disturb a section that this release made.
+  claim @facts.is_empty() or not (old self).is_consistent()
+
   @statements = statements
 }
 
@@ -363,7 +366,11 @@ pub fn Section.apply(edit self, new: Edit) {
   // Its version then states what it took in, and no longer what that replaces.
   claim if succeeds and (old self).is_consistent() { @results_from(old self, new) }
 
-  // So a section goes on giving the answers that its whole history would.
+  // A section begins with a fact, and some fact stands from then on.
+  claim if new.change is :wording and (old @versions).at(new.language) is none { fails }
+  claim if succeeds and @facts.is_empty() { new.change is :wording and (old @facts).is_empty() }
+
+  // A section goes on giving the answers that its whole history would.
   claim every history: List<Edit> {
     if succeeds and (old self).follows(history) and edit_at(history, @last_edit) == new {
       @follows(history)

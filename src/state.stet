@@ -3,7 +3,7 @@ import server/saved_state { Tx }
 import server/store
 import ./access { Assignment, Rights }
 import ./audit
-import ./sections { Edit, Section }
+import ./sections { Edit, Section, edit_at }
 import ./texts { Line }
 
 // A pharmacy's name and address are the same in every language.
@@ -36,6 +36,31 @@ pub fn State.rights(self, member: Str, role: Int) -> Rights {
 
 // The library calls this as the member who was removed.
 pub fn State.remove_member(edit self, edit tx: Tx, _member: Str) { @assignments.remove(tx.user_id) }
+
+// Whether `edits` has each edit that's on record for a section, in its place.
+spec fn State.has_history(self, pharmacy: Text, name: Text, edits: [Edit]) -> Bool {
+  every revision: Int {
+    if revision >= 1 and @history.row((pharmacy, name, revision)) is some(saved) {
+      edit_at(edits, revision) == saved.content
+    }
+  }
+}
+
+// Every section is what its stored history makes it, so all that history.stet proves is true of it.
+spec fn State.is_valid(self) -> Bool {
+  every pharmacy: Text {
+    every name: Text {
+      every edits: List<Edit> {
+        if @sections.row((pharmacy, name)) is some(section)
+            and @has_history(pharmacy, name, edits) {
+          section.follows(edits) and not section.facts.is_empty()
+        }
+      }
+    }
+  }
+}
+
+pub proof fn new_state_is_valid() { claim State {}.is_valid() }
 
 // What only staff may change about a section: its standing facts, and their conflicts.
 fn decided_by_staff(section: Section?) -> List<(Int, Text, List<Int>)> {
@@ -162,5 +187,9 @@ pub State is saved_state.Stored {
       within_limit,
       message: "This pharmacy has too many sections.",
     )
+
+    if not tx.skips_proof {
+      proved require if before.is_valid() { after.is_valid() }
+    }
   }
 }

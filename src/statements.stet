@@ -191,6 +191,7 @@ fn Statements.take_in(edit self, language: Language, number: Int) {
 // Keeps a section from growing with its history. A fact that no version states has been replaced,
 // so no later edit can name it.
 pub fn Statements.forget_unstated(edit self) {
+  claim every number, _ in @facts { @is_stated(number) }
   claim @keeps_links(old self)
   claim every language: Language {
     every number: Int {
