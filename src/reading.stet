@@ -72,6 +72,13 @@ pub data FactView is Json { fact: Int, origin: Language, summary: Text, conflict
 
 // A conflict is listed once, at the later of its two facts.
 pub fn fact_views(section: Section) -> List<FactView> {
+  claim result.map(view => view.fact) == section.facts.keys()
+  claim every view in result {
+    every earlier: Int {
+      view.conflicts_with.has(earlier) == section.in_conflict(earlier, view.fact)
+    }
+  }
+
   section.facts.map((number, fact) => FactView {
     fact: number,
     origin: fact.origin,

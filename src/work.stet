@@ -3,6 +3,7 @@
 import json { Json }
 import server/http { Request, SignedIn }
 import server/verbs { Verbs }
+import ./access { Assignment, Rights }
 import ./languages { Language }
 import ./paging { Page, PageQuery }
 import ./reading { FactView }
@@ -31,7 +32,39 @@ data LackedFact {
 
 data Source { language: Language, revision: Int, text: Text, facts: List<Int> }
 
+spec fn Task.is_right(self, section: Section, language: Language, reads: [Language]) -> Bool {
+  @language == language
+    and @base == section.revision(language)
+    and @text == section.versions.at(language)?.text
+    and @has_all_that_is_lacking(section)
+    and @says_what_to_drop(section)
+    and @has_readable_source(section, reads)
+}
+
+spec fn Task.has_all_that_is_lacking(self, section: Section) -> Bool {
+  @lacks.map(lacked => lacked.fact) == section.lacking(@language)
+}
+
+spec fn Task.says_what_to_drop(self, section: Section) -> Bool {
+  every lacked in @lacks {
+    lacked.outdated == section.statements.outdated(@language, lacked.fact)
+  }
+}
+
+spec fn Task.has_readable_source(self, section: Section, reads: [Language]) -> Bool {
+  best = sources.best_source(section, @language, reads)
+  source = @source else return best is none
+  best == source.language
+    and reads.has(source.language)
+    and source.revision == section.revision(source.language)
+    and section.versions.at(source.language)?.text == source.text
+    and source.facts == sources.supplied(section, source.language, @language)
+}
+
 fn task(section: Section, language: Language, reads: [Language]) -> Task? {
+  claim (result is none) == section.lacking(language).is_empty()
+  claim if result is some(found) { found.is_right(section, language, reads) }
+
   lacks = section.lacking(language).map(number => {
     fact = section.facts[number]
     LackedFact {
@@ -61,6 +94,31 @@ fn task(section: Section, language: Language, reads: [Language]) -> Task? {
   }
 }
 
+fn work_in(pharmacy: Str, name: Str, section: Section, assignment: Assignment) -> SectionWork? {
+  claim (result is none) == assignment.writes.all(language => section.lacking(language).is_empty())
+  claim if result is some(work) {
+    work.pharmacy == pharmacy and work.section == name and work.disputed == section.is_disputed()
+  }
+
+  // No language that they write is left out, and they're given no other.
+  claim if result is some(work) {
+    every language in assignment.writes {
+      section.lacking(language).is_empty() or work.tasks.any(found => found.language == language)
+    }
+  }
+
+  claim if result is some(work) {
+    every found in work.tasks {
+      assignment.writes.has(found.language)
+        and found.is_right(section, found.language, assignment.reads)
+    }
+  }
+
+  tasks = assignment.writes.filter_map(language => task(section, language, assignment.reads))
+  if tasks.is_empty() { return none }
+  SectionWork { pharmacy, section: name, disputed: section.is_disputed(), tasks }
+}
+
 fn list_work(caller: SignedIn<Text>, request: Request, wanted: PageQuery) -> Page<SectionWork> {
   database.read(request, state => {
     assignment = state.assignment(caller.id)
@@ -68,9 +126,7 @@ fn list_work(caller: SignedIn<Text>, request: Request, wanted: PageQuery) -> Pag
 
     paging.reply(
       state.sections.all().page(wanted.from, wanted.limit, ((pharmacy, name), section) => {
-        tasks = assignment.writes.filter_map(language => task(section, language, assignment.reads))
-        if tasks.is_empty() { return none }
-        SectionWork { pharmacy, section: name, disputed: section.is_disputed(), tasks }
+        work_in(pharmacy, name, section, assignment)
       })
     )
   })
@@ -78,13 +134,25 @@ fn list_work(caller: SignedIn<Text>, request: Request, wanted: PageQuery) -> Pag
 
 data Dispute is Json { pharmacy: Text, section: Text, facts: List<FactView> }
 
+fn dispute_in(pharmacy: Str, name: Str, section: Section, rights: Rights) -> Dispute? {
+  claim (result is not none)
+    == (section.is_disputed() and (rights.is_admin or rights.assignment.pharmacies.has(pharmacy)))
+  claim if result is some(dispute) {
+    dispute.pharmacy == pharmacy
+      and dispute.section == name
+      and dispute.facts == reading.fact_views(section)
+  }
+
+  if not (section.is_disputed() and rights.decides_facts(pharmacy)) { return none }
+  Dispute { pharmacy, section: name, facts: reading.fact_views(section) }
+}
+
 fn list_conflicts(caller: SignedIn<Text>, request: Request, wanted: PageQuery) -> Page<Dispute> {
   database.read(request, state => {
     rights = state.rights(caller.id, caller.role)
     paging.reply(
       state.sections.all().page(wanted.from, wanted.limit, ((pharmacy, name), section) => {
-        if not (section.is_disputed() and rights.decides_facts(pharmacy)) { return none }
-        Dispute { pharmacy, section: name, facts: reading.fact_views(section) }
+        dispute_in(pharmacy, name, section, rights)
       })
     )
   })
