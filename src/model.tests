@@ -6,7 +6,7 @@ import ./sections { NewFact, Section, Translation }
 import ./sources
 
 // `known` has each fact that the text has ever taken in, and how many translations that took.
-data Revision {
+pub data Revision {
   language: Language,
   known: Map<Int, Int>,
   is_fact: Bool = false,
@@ -14,24 +14,24 @@ data Revision {
 }
 
 // Revision n is at index n - 1.
-data Model { revisions: List<Revision> = [], compatible: List<List<Int>> = [] }
+pub data Model { revisions: List<Revision> = [], compatible: List<List<Int>> = [] }
 
-fn Model.known(self, language: Language) -> Map<Int, Int> {
+pub fn Model.known(self, language: Language) -> Map<Int, Int> {
   latest = @revisions.last_where(revision => revision.language == language) else return Map()
   latest.known
 }
 
-fn Model.standing(self) -> List<Int> {
+pub fn Model.standing(self) -> List<Int> {
   List.filled_by(@revisions.size, at => at + 1).filter(number => {
     @revisions[number - 1].is_fact and not @revisions.any(later => later.replaces.has(number))
   })
 }
 
-fn Model.lacking(self, language: Language) -> List<Int> {
+pub fn Model.lacking(self, language: Language) -> List<Int> {
   @standing().filter(fact => not @known(language).has(fact))
 }
 
-fn Model.conflicts_of(self, later: Int) -> List<Int> {
+pub fn Model.conflicts_of(self, later: Int) -> List<Int> {
   @standing().filter(earlier => {
     earlier < later
       and not @revisions[later - 1].known.has(earlier)
@@ -50,18 +50,18 @@ fn Model.replaced_by(self, fact: Int) -> Set<Int> {
 }
 
 // The facts that a version has taken in, without ever taking in one that replaces them.
-fn Model.still_stated(self, language: Language) -> List<Int> {
+pub fn Model.still_stated(self, language: Language) -> List<Int> {
   known = @known(language).keys().sorted()
   corrected = known.flat_map(fact => @replaced_by(fact).keys())
   known.filter(fact => not corrected.has(fact))
 }
 
-fn Model.outdated(self, language: Language, standing: Int) -> List<Int> {
+pub fn Model.outdated(self, language: Language, standing: Int) -> List<Int> {
   replaced = @replaced_by(standing)
   @still_stated(language).filter(fact => replaced.has(fact))
 }
 
-fn Model.best_source(self, target: Language, reads: [Language]) -> Language? {
+pub fn Model.best_source(self, target: Language, reads: [Language]) -> Language? {
   var best: Language? = none, best_score = (0, 0, 0)
   for source in reads {
     hops = @lacking(target).filter_map(fact => @known(source).get(fact))
@@ -73,6 +73,26 @@ fn Model.best_source(self, target: Language, reads: [Language]) -> Language? {
   }
 
   best
+}
+
+pub fn Model.revision(self, language: Language) -> Int {
+  at = @revisions.find_last_where(revision => revision.language == language) else return 0
+  at + 1
+}
+
+pub fn Model.add_fact(edit self, language: Language, replaces: List<Int>) {
+  var known = @known(language)
+  known[@revisions.size + 1] = 0
+  @revisions.push(Revision { language, known, is_fact: true, replaces })
+}
+
+pub fn Model.add_translation(edit self, language: Language, source_revision: Int, facts: [Int]) {
+  var known = @known(language)
+  for fact in facts {
+    known[fact] = @revisions[source_revision - 1].known[fact] + 1
+  }
+
+  @revisions.push(Revision { language, known })
 }
 
 type Pick = Int where 0 <= it <= 5
@@ -133,11 +153,7 @@ fn state(edit section: Section, edit model: Model, language: Language, replaces:
   allowed = model.standing() + model.still_stated(language)
   is_valid = replaces.all(fact => allowed.has(fact))
   expect accepts(edit section, language, :fact(NewFact { summary: "news", replaces })) == is_valid
-  if not is_valid { return }
-
-  var known = model.known(language)
-  known[model.revisions.size + 1] = 0
-  model.revisions.push(Revision { language, known, is_fact: true, replaces })
+  if is_valid { model.add_fact(language, replaces) }
 }
 
 fn translate(
@@ -152,11 +168,7 @@ fn translate(
     and facts.all(fact => source.known.has(fact) and model.lacking(language).has(fact))
   translation = Translation { source: source.language, source_revision, facts }
   expect accepts(edit section, language, :translation(translation)) == is_valid
-  if not is_valid { return }
-
-  var known = model.known(language)
-  for fact in facts { known[fact] = source.known[fact] + 1 }
-  model.revisions.push(Revision { language, known })
+  if is_valid { model.add_translation(language, source_revision, facts) }
 }
 
 fn accepts(edit section: Section, language: Language, change: sections.Change) -> Bool {

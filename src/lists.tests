@@ -1,0 +1,200 @@
+// Every page of /work and /conflicts, for each kind of caller, against a model of each section.
+import json { Json }
+import server/scenarios { TestClient, kill, start }
+import ./access { Assignment }
+import ./languages { Language }
+import ./model { Model }
+import ./paging { Page }
+import ./scenes { add_pharmacy, assign, fact, log_in, sign_up, translation, with_server }
+
+with scenarios
+
+data Work is Json { pharmacy: Text, section: Text, disputed: Bool, tasks: List<Task> }
+data Task { language: Language, base: Int, lacks: List<Lacked>, source: Source? }
+data Lacked { fact: Int, origin: Language, outdated: List<Int>, included_in: List<Language> }
+data Source { language: Language, revision: Int, facts: List<Int> }
+data Dispute is Json { pharmacy: Text, section: Text, facts: List<Contested> }
+data Contested { fact: Int, conflicts_with: List<Int> }
+
+// One section of one pharmacy.
+data Place { pharmacy: Text, section: Text, model: Model = Model {} }
+
+fn Place.path(self) -> Text { "/pharmacies/{@pharmacy}/sections/{@section}" }
+
+fn Place.dispute(self) -> Dispute? {
+  facts = @model.standing()
+    .map(number => Contested { fact: number, conflicts_with: @model.conflicts_of(number) })
+  if facts.all(contested => contested.conflicts_with.is_empty()) { return none }
+  Dispute { pharmacy: @pharmacy, section: @section, facts }
+}
+
+fn Place.task(self, language: Language, reads: [Language]) -> Task? {
+  lacking = @model.lacking(language)
+  if lacking.is_empty() { return none }
+
+  lacks = lacking.map(number => Lacked {
+    fact: number,
+    origin: @model.revisions[number - 1].language,
+    outdated: @model.outdated(language, number),
+    included_in: Language.all.filter(other => @model.known(other).has(number)),
+  })
+
+  source = @model.best_source(language, reads).map(best => Source {
+    language: best,
+    revision: @model.revision(best),
+    facts: lacking.filter(number => @model.known(best).has(number)),
+  })
+
+  Task { language, base: @model.revision(language), lacks, source }
+}
+
+fn Place.work(self, assignment: Assignment) -> Work? {
+  tasks = assignment.writes.filter_map(language => @task(language, assignment.reads))
+  if tasks.is_empty() { return none }
+  Work { pharmacy: @pharmacy, section: @section, disputed: @dispute() is not none, tasks }
+}
+
+type Action =
+  | add(Language)
+  | correct(Language)
+  | carry(Language, source: Language)
+  | catch_up
+  | settle
+
+fn Place.act(edit self, staff: TestClient, action: Action) {
+  match action {
+    :add(language) => @state(staff, language, [])
+    :correct(language) => @state(staff, language, copy @model.still_stated(language).first_items(1))
+    :carry(language, source) => @translate(staff, language, source)
+    :catch_up => for language in Language.all {
+      for source in Language.all { @translate(staff, language, source) }
+    }
+    :settle => if @dispute() is not none {
+      form = json.object().put("facts", @model.standing()).finish()
+      expect staff.post("{@path()}/reconciliations", form).status() == 204
+      @model.compatible.push(@model.standing())
+    }
+  }
+}
+
+fn Place.state(edit self, staff: TestClient, language: Language, replaces: List<Int>) {
+  form = fact(language.name, @model.revision(language), "News", replaces)
+  expect staff.post("{@path()}/edits", form).status() == 201
+  @model.add_fact(language, replaces)
+}
+
+fn Place.translate(edit self, translator: TestClient, language: Language, from: Language) {
+  task = @task(language, [from]) else return
+  source = task.source else return
+  form = translation(language.name, task.base, source.revision, source.facts)
+  expect translator.post("{@path()}/edits", form).status() == 201
+  @model.add_translation(language, source.revision, source.facts)
+}
+
+// Returns two sections in each of three new pharmacies, in the order that they're listed in.
+fn add_places(admin: TestClient) -> List<Place> {
+  pharmacies = ["Steinbock", "Capricorn", "Stambecco"].map(name => add_pharmacy(admin, name))
+  var places = List<Place>()
+  for pharmacy in pharmacies.sorted() {
+    for section in ["access", "services"] { places.push(Place { pharmacy, section }) }
+  }
+
+  places
+}
+
+fn give(admin: TestClient, member: TestClient, assignment: Assignment) {
+  form = json.object()
+    .put("pharmacies", assignment.pharmacies)
+    .put("reads", assignment.reads)
+    .put("writes", assignment.writes)
+  expect assign(admin, member, form.finish()).status() == 200
+}
+
+fn page<T: Json + Owned>(caller: TestClient, path: Str, limit: Int, from: Str) -> Page<T> {
+  found = json.decode<Page<T>>(caller.get("{path}?limit={limit}&from={from}").body)
+  expect found.items.size <= limit
+  found
+}
+
+fn all_pages<T: Json + Owned>(caller: TestClient, path: Str, limit: Int) -> List<T> {
+  var found = List<T>(), from = ""
+  loop {
+    Page { items, next } = page<T>(caller, path, limit, from)
+    found.append(items)
+    from = next else return found
+  }
+}
+
+type PlaceIndex = Int where 0 <= it < 6
+type Actions = List<(PlaceIndex, Action)> where it.size <= 24
+
+test "the lists have all of each caller's work and conflicts, and nothing else" (actions: Actions) {
+  set_time_limit(5m)
+  with_server(() => {
+    admin = log_in("chief")
+    var places = add_places(admin)
+
+    // Of each three sections, one starts with a conflict, one with no work, and one doesn't exist.
+    for at in [0, 3] {
+      for action in [Action.add(:de), :add(:rm)] { places[at].act(admin, action) }
+      for action in [Action.add(:fr), :catch_up] { places[at + 1].act(admin, action) }
+    }
+
+    for (at, action) in actions { places[at].act(admin, action) }
+
+    (first, middle, last) = (places[0].pharmacy, places[2].pharmacy, places[4].pharmacy)
+    member = sign_up("tina")
+    assignments = [
+      Assignment { reads: [:de, :fr], writes: [:it] },
+      Assignment { pharmacies: [first, last], reads: [:de] },
+      Assignment { pharmacies: [middle], reads: [:rm, :it, :fr], writes: [:rm, :de, :it, :fr] },
+      Assignment {},
+    ]
+
+    disputes = places.filter_map(place => place.dispute())
+    for limit in [1, 2, 200] {
+      expect all_pages<Dispute>(admin, "/conflicts", limit) == disputes
+      for assignment in assignments {
+        give(admin, member, assignment)
+        expect all_pages<Work>(member, "/work", limit)
+          == places.filter_map(place => place.work(assignment))
+        expect all_pages<Dispute>(member, "/conflicts", limit)
+          == disputes.filter(dispute => assignment.pharmacies.has(dispute.pharmacy))
+      }
+    }
+  })
+}
+
+test "someone who clears each page before asking for the next misses nothing, even across restarts" {
+  limit = each(1, 4)
+  with_server(() => {
+    admin = log_in("chief")
+    give(admin, admin, Assignment { writes: [:it] })
+    var places = add_places(admin)
+    for edit place in places {
+      for language in [Language.de, :it] { place.state(admin, language, []) }
+    }
+
+    var work_from = "", disputes_from = ""
+    for done in 0..places.size by limit {
+      edit due = places[done..min(done + limit, places.size)]
+      work = page<Work>(admin, "/work", limit, work_from)
+      disputes = page<Dispute>(admin, "/conflicts", limit, disputes_from)
+      expect work.items.size == due.size and disputes.items.size == due.size
+      expect work.items == due.filter_map(place => place.work(Assignment { writes: [:it] }))
+      expect disputes.items == due.filter_map(place => place.dispute())
+
+      for edit place in due {
+        for action in [Action.catch_up, :settle] { place.act(admin, action) }
+      }
+
+      work_from = work.next else ""
+      disputes_from = disputes.next else ""
+      kill()
+      start([])
+    }
+
+    expect all_pages<Work>(admin, "/work", limit).is_empty()
+    expect all_pages<Dispute>(admin, "/conflicts", limit).is_empty()
+  })
+}
