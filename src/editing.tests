@@ -41,6 +41,40 @@ test "a translator changes no facts and no other language, and a stranger change
   })
 }
 
+test "each caller may make just their own kinds of edit, in their own languages" {
+  (language, source) = each(("de", "fr"), ("fr", "it"), ("it", "rm"), ("rm", "de"))
+  with_directory(chur => {
+    neighbor = scenes.sign_up("neighbor")
+    elsewhere = json.object().put("pharmacies", [scenes.add_pharmacy(chur.admin, "Capricorn")])
+    expect assign(chur.admin, neighbor, elsewhere.put("writes", ["rm"]).finish()).status() == 200
+
+    // Whether they may state a fact, and whether they may reword and translate.
+    callers = [
+      (chur.admin, true, true),
+      (chur.staff, true, true),
+      (chur.translator, false, language == "it"),
+      (neighbor, false, language == "rm"),
+      (scenes.sign_up("stranger"), false, false),
+    ]
+
+    for who, (caller, may_state, may_write) in callers {
+      forms = [
+        (fact(language, 1, "Lift"), may_state),
+        (wording(language, 1), may_write),
+        (translation(language, 1, 2, [2]), may_write),
+      ]
+
+      for kind, (form, is_allowed) in forms {
+        name = "s{who}-{kind}"
+        chur.make([fact(language, 0, "Rampe"), fact(source, 0, "Escalier")], name)
+        before = anonymous().get(chur.section(name)).body
+        expect caller.post(chur.edits(name), form).status() == if is_allowed { 201 } else { 403 }
+        expect (anonymous().get(chur.section(name)).body != before) == is_allowed
+      }
+    }
+  })
+}
+
 test "an edit that doesn't fit is refused with its reason, and uses up no revision" {
   with_directory(chur => {
     chur.make([fact("de", 0, "Rampe"), fact("de", 1, "Lift")])

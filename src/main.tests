@@ -3,7 +3,8 @@ import json
 import tasks
 import server/access_test { Customer }
 import server/request_search
-import server/scenarios { Reply, anonymous, day, wait }
+import server/scenarios { Reply, TestClient, anonymous, day, wait }
+import server/two_worlds
 import ./scenes { Directory, add_pharmacy, assign, fact, log_in, sign_up, translation, with_server }
 
 with scenarios
@@ -120,8 +121,6 @@ fn set_up_pharmacy(name: Str) -> Customer {
 test "one pharmacy's staff can't change another's entry, or read its history" {
   set_time_limit(5m)
   access_test.run(with_server, set_up_pharmacy, [
-    // An edit's base is only good once, so it can't be replayed. editing.tests tries each caller.
-    :untested("POST /pharmacies/:pharmacy/sections/:section/edits"),
     :shared("GET /work"),
     :shared("GET /pharmacies"),
     :shared("GET /pharmacies/:pharmacy/versions/:language"),
@@ -131,4 +130,50 @@ test "one pharmacy's staff can't change another's entry, or read its history" {
 
 test "no sequence of requests breaks a rule" (seed: request_search.Seed) {
   request_search.run(with_server, seed, set_up_pharmacy)
+}
+
+// Returns the staff of another pharmacy, a member with no assignment, and the public.
+fn outsiders(chur: Directory) -> List<TestClient> {
+  neighbor = sign_up("neighbor")
+  elsewhere = json.object().put("pharmacies", [add_pharmacy(chur.admin, "Capricorn")]).finish()
+  expect assign(chur.admin, neighbor, elsewhere).status() == 200
+  [neighbor, sign_up("stranger"), anonymous()]
+}
+
+// two_worlds makes up a request for every other route.
+fn try_to_reconcile(chur: Directory, callers: [TestClient]) {
+  for caller in callers {
+    _ = caller.post("{chur.section()}/reconciliations", `{"facts":[1,2]}`)
+  }
+}
+
+test "only those who may edit a section can tell who made an edit" {
+  set_time_limit(5m)
+  two_worlds.run(with_server, worlds => {
+    chur = scenes.set_up_directory()
+    chur.make([fact("fr", 0, "Escalier")])
+    (others, news) = (outsiders(chur), fact("de", 0, "Rampe"))
+    _ = worlds.secretly_either(
+      owner: chur.staff,
+      outsiders: others,
+      () => chur.staff.post(chur.edits(), news),
+      () => chur.admin.post(chur.edits(), news),
+    )
+    try_to_reconcile(chur, others)
+  })
+}
+
+test "only a member and the admins can tell what they're assigned" {
+  set_time_limit(5m)
+  two_worlds.run(with_server, worlds => {
+    chur = scenes.set_up_directory()
+    chur.make([fact("fr", 0, "Escalier"), fact("de", 0, "Rampe")])
+    others = outsiders(chur) + [chur.staff]
+    _ = worlds.secretly(
+      owner: chur.translator,
+      outsiders: others,
+      () => assign(chur.admin, chur.translator, `{"reads":["it"],"writes":["rm"]}`),
+    )
+    try_to_reconcile(chur, others)
+  })
 }

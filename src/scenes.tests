@@ -28,16 +28,15 @@ pub fn assign(admin: TestClient, member: TestClient, assignment: Str) -> Reply {
 // One pharmacy, one of its staff, and a translator from German and French into Italian.
 pub data Directory { admin: TestClient, staff: TestClient, translator: TestClient, pharmacy: Text }
 
-pub fn with_directory(scene: fn(Directory)) {
-  with_server(() => {
-    (admin, staff, translator) = (log_in("chief"), sign_up("ann"), sign_up("tina"))
-    pharmacy = add_pharmacy(admin, "Steinbock")
-    expect assign(admin, staff, json.object().put("pharmacies", [pharmacy]).finish()).status()
-      == 200
-    expect assign(admin, translator, `{"reads":["de","fr"],"writes":["it"]}`).status() == 200
-    scene(Directory { admin, staff, translator, pharmacy })
-  })
+pub fn set_up_directory() -> Directory {
+  (admin, staff, translator) = (log_in("chief"), sign_up("ann"), sign_up("tina"))
+  pharmacy = add_pharmacy(admin, "Steinbock")
+  expect assign(admin, staff, json.object().put("pharmacies", [pharmacy]).finish()).status() == 200
+  expect assign(admin, translator, `{"reads":["de","fr"],"writes":["it"]}`).status() == 200
+  Directory { admin, staff, translator, pharmacy }
 }
+
+pub fn with_directory(scene: fn(Directory)) { with_server(() => scene(set_up_directory())) }
 
 pub fn Directory.section(self, name: Str = "access") -> Text {
   "/pharmacies/{@pharmacy}/sections/{name}"
