@@ -1,6 +1,10 @@
 import server/scenarios { anonymous, becomes_true, kill, start }
+import ./languages { Language }
 import ./main
+import ./model { Model }
 import ./scenes { Directory, fact, log_in, translation }
+import ./sections { Change, Edit, NewFact, Translation }
+import ./state { SavedEdit }
 
 with scenarios
 
@@ -55,4 +59,50 @@ test "an old section keeps its conflicts and its history, and takes new edits" {
     start([])
     expect chur.work() == ["de: 6 [], 7 []", "fr: 5 []", "it: 5 [], 6 []", "rm: 5 [], 6 [], 7 []"]
   })
+}
+
+// A pick counts round all the facts that there have been, or those that the version lacks.
+type Picks = List<u8> where it.size <= 2
+type OldStep = add(Language, replaces: Picks) | carry(Language, u8)
+type OldSteps = List<OldStep> where it.size <= 30
+
+// Takes a step in the model alone, since a section would refuse some of them today.
+fn take_old_step(edit model: Model, step: OldStep) -> (Language, Change)? {
+  match step {
+    :add(language, picks) => {
+      facts = List
+        .filled_by(model.revisions.size, at => at + 1)
+        .filter(number => model.revisions[number - 1].is_fact)
+      replaces = picks.filter_map(pick => facts.get(Int(pick) % max(facts.size, 1)))
+      model.add_fact(language, replaces)
+      (language, :fact(NewFact { summary: "news", replaces }))
+    }
+    :carry(language, pick) => {
+      lacking = model.lacking(language)
+      number = try lacking.get(Int(pick) % max(lacking.size, 1))
+      source = model.revisions[number - 1].language
+      model.add_translation(language, number, [number])
+      (language, :translation(Translation { source, source_revision: number, facts: [number] }))
+    }
+  }
+}
+
+test "what's restored from any old history agrees with the model" (steps: OldSteps) {
+  var old_state = State {}, model = Model {}
+  for step in steps {
+    (language, change) = take_old_step(edit model, step) else continue
+    content = Edit { language, base: 0, text: "text", change }
+    saved = SavedEdit { content, author: "ann", at: Moment.epoch() }
+    old_state.history.insert(("chur", "access", model.revisions.size), saved)
+  }
+
+  restored = replay(old_state, ("chur", "access"))
+  numbers = List.filled_by(model.revisions.size, at => at + 1)
+  for language in Language.all {
+    expect numbers.filter(number => restored.states(language, number))
+      == model.still_stated(language)
+    for number in model.standing() {
+      expect restored.outdated(language, number) == model.outdated(language, number)
+    }
+  }
 }
