@@ -5,7 +5,7 @@ import ./sections { Change, NewFact, Translation }
 
 const key: (Text, Text) = ("chur", "access")
 
-fn news() -> Change { :fact(NewFact { summary: "Rampe" }) }
+fn news(take replaces: List<Int> = []) -> Change { :fact(NewFact { summary: "Rampe", replaces }) }
 
 // An edit that starts from the latest text.
 fn draft(state: State, language: Language, take change: Change) -> Edit {
@@ -46,7 +46,10 @@ fn refusal(member: Str, change: fn(edit State)) -> Text? {
   add_edit(edit before, "ann", :de, news())
   add_edit(edit before, "ann", :de, news())
   add_edit(edit before, "ann", :fr, carried(:de, 2, [1, 2]))
+  refusal_from(before, member, change)
+}
 
+fn refusal_from(before: State, member: Str, change: fn(edit State)) -> Text? {
   role = if member == "chief" { access.admin_role } else { 0 }
   var after = copy before, tx = saved_state.fake_tx(member, Moment.epoch(), role: role)
   change(edit after)
@@ -150,8 +153,7 @@ test "a text changes only by an edit on record" {
 }
 
 test "a fact begins or ends only by an edit on record" {
-  correction = Change.fact(NewFact { summary: "Rampe", replaces: [1] })
-  other = each(Change.wording, correction, Change.fact(NewFact { summary: "Lift" }))
+  other = each(Change.wording, news(replaces: [1]), Change.fact(NewFact { summary: "Lift" }))
   expect breaks("a fact", state => misrecord(edit state, :de, news(), new => {
     new.change = other
   }))
@@ -179,4 +181,21 @@ test "a section can't be swapped for another with as many edits" {
   expect is_allowed("chief", state => swap_section(edit state, "Rampe", [1, 2]))
   expect breaks("a text", state => swap_section(edit state, "Escalier", [1, 2]))
   expect breaks("a credit", state => swap_section(edit state, "Rampe", [1]))
+}
+
+// Both end with the same texts, fact and credits, but French states fact 1 in one and 2 in the
+// other.
+test "what a version states changes only with an edit" {
+  var before = State {}, other = State {}
+  add_edit(edit before, "ann", :de, news())
+  add_edit(edit before, "ann", :fr, carried(:de, 1, [1]))
+  add_edit(edit before, "ann", :de, news(replaces: [1]))
+
+  add_edit(edit other, "ann", :de, news())
+  add_edit(edit other, "ann", :fr, news())
+  add_edit(edit other, "ann", :de, news(replaces: [1, 2]))
+
+  swapped = other.sections.get(key) else panic("it was just made")
+  broken = refusal_from(before, "chief", state => state.sections.put(key, swapped))
+  expect broken is some(rule) and rule.contains("what a version states")
 }
