@@ -3,7 +3,15 @@
 import ./languages { Language }
 import ./sections { Edit, Fact, Section, Version }
 
-pub fn explains_texts(made: Edit?, was: Section, now: Section) -> Bool {
+// This leaves out conflicts, which staff settle without an edit.
+pub fn explains(made: Edit?, was: Section, now: Section) -> Bool {
+  explains_texts(made, was, now)
+    and explains_facts(made, was, now)
+    and explains_credits(made, was, now)
+    and explains_statements(made, was, now)
+}
+
+fn explains_texts(made: Edit?, was: Section, now: Section) -> Bool {
   Language.all.all(language => {
     if made is some(new) and new.language == language {
       new.base == (was.versions.at(language)?.revision else 0)
@@ -16,7 +24,7 @@ pub fn explains_texts(made: Edit?, was: Section, now: Section) -> Bool {
   })
 }
 
-pub fn explains_facts(made: Edit?, was: Section, now: Section) -> Bool {
+fn explains_facts(made: Edit?, was: Section, now: Section) -> Bool {
   keeps_the_rest = was.facts.all((number, fact) => {
     is_replaced = made is some(Edit { change: :fact(new), .. }) and new.replaces.has(number)
     kept = now.facts.get(number) else return is_replaced
@@ -39,7 +47,7 @@ pub fn explains_facts(made: Edit?, was: Section, now: Section) -> Bool {
   keeps_the_rest and adds_no_other and adds_the_new_one
 }
 
-pub fn explains_credits(made: Edit?, was: Section, now: Section) -> Bool {
+fn explains_credits(made: Edit?, was: Section, now: Section) -> Bool {
   claim if made is some(new) { result == now.has_credits_after(was, new) }
 
   now.facts.all((number, _) => Language.all.all(language => {
@@ -67,6 +75,6 @@ fn declares(made: Edit, revision: Int, number: Int) -> Bool {
 }
 
 // A section from the first release is given its statements once, with no edit.
-pub fn explains_statements(made: Edit?, was: Section, now: Section) -> Bool {
+fn explains_statements(made: Edit?, was: Section, now: Section) -> Bool {
   made is not none or was.statements.is_empty() or now.statements == was.statements
 }

@@ -68,20 +68,6 @@ fn decided_by_staff(section: Section?) -> List<(Int, Text, List<Int>)> {
   found.facts.map((number, fact) => (number, fact.summary, fact.unaware_of))
 }
 
-// Asks `explains` about each section that changed, and the edit that was recorded with that.
-fn is_explained(
-  before: State,
-  after: State,
-  explains: fn(Edit?, Section, Section) -> Bool,
-) -> Bool {
-  after.sections.all_changes(before.sections, ((pharmacy, name), was, row) => {
-    now = row else return false
-    key = (pharmacy, name, now.last_edit)
-    made = if before.history.has(key) { none } else { after.history.get(key)?.content }
-    explains(made, was else Section(), now)
-  })
-}
-
 pub State is saved_state.Stored {
   keeps_members = true
 
@@ -161,22 +147,16 @@ pub State is saved_state.Stored {
     kept_is_fixed = tx.keeps_rule("the history is never rewritten", is_fixed)
     proved require kept_is_fixed
 
-    texts_match = is_explained(before, after, audit.explains_texts)
-    kept_texts = tx.keeps_rule("a text changes only by an edit on record", texts_match)
-    proved require kept_texts
+    is_explained = sections.all_changes(before.sections, ((pharmacy, name), old_row, row) => {
+      now = row else return false
+      key = (pharmacy, name, now.last_edit)
+      made = if before.history.has(key) { none } else { history.get(key)?.content }
+      was = old_row else return audit.explains(made, Section(), now)
+      audit.explains(made, was, now)
+    })
 
-    facts_match = is_explained(before, after, audit.explains_facts)
-    kept_facts = tx.keeps_rule("a fact begins or ends only by an edit on record", facts_match)
-    proved require kept_facts
-
-    credits_match = is_explained(before, after, audit.explains_credits)
-    kept_credits = tx.keeps_rule("a credit changes only by an edit on record", credits_match)
-    proved require kept_credits
-
-    statements_match = is_explained(before, after, audit.explains_statements)
-    kept_statements =
-      tx.keeps_rule("what a version states changes only with an edit", statements_match)
-    proved require kept_statements
+    kept_is_explained = tx.keeps_rule("a section changes only by an edit on record", is_explained)
+    proved require kept_is_explained
 
     within_limit = sections.all_changes(
       before.sections,

@@ -120,6 +120,8 @@ fn breaks(rule: Str, change: fn(edit State)) -> Bool {
   refusal("chief", change) is some(broken) and broken.contains(rule)
 }
 
+fn is_unexplained(change: fn(edit State)) -> Bool { breaks("only by an edit on record", change) }
+
 // Makes one edit, and records another in its place.
 fn misrecord(edit state: State, language: Language, made: Change, falsify: fn(edit Edit)) {
   var new = draft(state, language, made)
@@ -141,12 +143,10 @@ test "no edit is made without being recorded, or recorded without being made" {
 }
 
 test "a text changes only by an edit on record" {
-  expect breaks("a text", state => misrecord(edit state, :de, :wording, new => {
-    new.text = "Lift"
-  }))
+  expect is_unexplained(state => misrecord(edit state, :de, :wording, new => { new.text = "Lift" }))
 
-  expect breaks("a text", state => misrecord(edit state, :de, :wording, new => { new.base = 1 }))
-  expect breaks("a text", state => misrecord(edit state, :de, :wording, new => {
+  expect is_unexplained(state => misrecord(edit state, :de, :wording, new => { new.base = 1 }))
+  expect is_unexplained(state => misrecord(edit state, :de, :wording, new => {
     new.language = :fr
     new.base = 3
   }))
@@ -154,19 +154,15 @@ test "a text changes only by an edit on record" {
 
 test "a fact begins or ends only by an edit on record" {
   other = each(Change.wording, news(replaces: [1]), Change.fact(NewFact { summary: "Lift" }))
-  expect breaks("a fact", state => misrecord(edit state, :de, news(), new => {
-    new.change = other
-  }))
+  expect is_unexplained(state => misrecord(edit state, :de, news(), new => { new.change = other }))
 
-  expect breaks("a fact", state => misrecord(edit state, :de, other, new => {
-    new.change = news()
-  }))
+  expect is_unexplained(state => misrecord(edit state, :de, other, new => { new.change = news() }))
 }
 
 test "a credit changes only by an edit on record" {
   (one, both) = (carried(:de, 2, [1]), carried(:de, 2, [1, 2]))
-  expect breaks("a credit", state => misrecord(edit state, :it, both, new => { new.change = one }))
-  expect breaks("a credit", state => misrecord(edit state, :it, one, new => { new.change = both }))
+  expect is_unexplained(state => misrecord(edit state, :it, both, new => { new.change = one }))
+  expect is_unexplained(state => misrecord(edit state, :it, one, new => { new.change = both }))
 }
 
 // Puts in a section that has as many edits, and differs only in its last.
@@ -179,8 +175,8 @@ fn swap_section(edit state: State, text: texts.Prose, facts: List<Int>) {
 
 test "a section can't be swapped for another with as many edits" {
   expect is_allowed("chief", state => swap_section(edit state, "Rampe", [1, 2]))
-  expect breaks("a text", state => swap_section(edit state, "Escalier", [1, 2]))
-  expect breaks("a credit", state => swap_section(edit state, "Rampe", [1]))
+  expect is_unexplained(state => swap_section(edit state, "Escalier", [1, 2]))
+  expect is_unexplained(state => swap_section(edit state, "Rampe", [1]))
 }
 
 // Both end with the same texts, fact and credits, but French states fact 1 in one and 2 in the
@@ -197,5 +193,5 @@ test "what a version states changes only with an edit" {
 
   swapped = other.sections.get(key) else panic("it was just made")
   broken = refusal_from(before, "chief", state => state.sections.put(key, swapped))
-  expect broken is some(rule) and rule.contains("what a version states")
+  expect broken is some(rule) and rule.contains("only by an edit on record")
 }
