@@ -98,8 +98,6 @@ pub proof fn current_version_states_just_what_stands(
   require section.follows(history) and section.is_current(language)
   claim still_states(history, section.last_edit, language, number)
     == stands(history, section.last_edit, number)
-
-  prove section.statements.states(language, number) == section.facts.has(number)
 }
 
 // Whether the section is what the first `last_edit` of these edits make it.

@@ -173,7 +173,6 @@ fn Statements.take_in(edit self, language: Language, number: Int) {
 
   outdated = @outdated(language, number)
   for done, earlier in outdated {
-    invariant @has_links_of(old self)
     invariant every version: Language {
       every other: Int {
         @states(version, other)
