@@ -54,6 +54,24 @@ pub proof fn lacking_is_exact(section: Section, history: [Edit], language: Langu
       and not has_taken_in(history, section.last_edit, language, number))
 }
 
+// The very text that a translator read had each fact that they're credited with (rule 4).
+// `State.rules` sees to it that a translation names that text's language.
+pub proof fn credit_comes_from_the_text_read(
+  was: Section,
+  now: Section,
+  new: Edit,
+  translation: Translation,
+  history: [Edit],
+) {
+  require was.follows(history)
+    and now.results_from(was, new)
+    and new.change == :translation(translation)
+  require translation.source_revision <= was.last_edit
+  claim every number in translation.facts {
+    has_taken_in(history, translation.source_revision, translation.source, number)
+  }
+}
+
 // A translator is told to drop all that a correction replaces and their version still states
 // (rule 8), and nothing that it has already had corrected (rule 9).
 pub proof fn outdated_is_exact(
