@@ -13,6 +13,9 @@ None.
 7. Only a pharmacy's own staff and the admins change its facts, and an accepted edit is never lost or rewritten.
 8. Whichever correction a translator carries over, they're told everything in their text that it replaces.
 9. Nobody is told to drop a fact that their version has already had corrected.
+10. A current version states no replaced fact.
+11. A translator edits only the languages that they write, unless they're also that pharmacy's staff.
+12. A text, a fact or a credit changes only by an edit that's in the history.
 
 ## Other rules that a user would notice
 - A fact stands until a later fact names it as replaced. Taking a fact back is itself a new fact, since the texts that state it have to change.
