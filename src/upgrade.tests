@@ -1,4 +1,6 @@
+import server/saved_state
 import server/scenarios { anonymous, becomes_true, kill, start }
+import server/store
 import ./languages { Language }
 import ./main
 import ./model { Model }
@@ -59,6 +61,31 @@ test "an old section keeps its conflicts and its history, and takes new edits" {
     start([])
     expect chur.work() == ["de: 6 [], 7 []", "fr: 5 []", "it: 5 [], 6 []", "rm: 5 [], 6 [], 7 []"]
   })
+}
+
+// The first release wrote this folder too. It has two pharmacies with 30 sections each, of up to
+// 2 KB. In each, Italian states one to five facts, and German then replaces them all.
+const many_old_sections = embed "../test/many-old-sections/"
+
+// A small limit on a change stands in for large sections.
+fn expect_upgrade_within(max_change_bytes: store.ChangeSize) {
+  scenarios.run(main.main, autostart: false, files: many_old_sections, () => {
+    with saved_state.Store = database.open_in(".", saved_state.Options { max_change_bytes }) {
+      restore_statements()
+
+      upgraded = database.state().sections.all().values()
+      expect upgraded.size == 60
+      for section in upgraded {
+        correction = section.last_edit
+        expect section.statements.outdated(:it, correction)
+          == List.filled_by(correction - 1, at => at + 1)
+      }
+    }
+  })
+}
+
+test "the upgrade finishes though fifty sections don't fit in one change" {
+  expect_upgrade_within(16 << 10)
 }
 
 // A pick counts round all the facts that there have been, or those that the version lacks.

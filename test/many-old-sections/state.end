@@ -1,0 +1,2 @@
+
+4196575990 134169 249 2 4126

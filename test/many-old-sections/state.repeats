@@ -1,0 +1,1 @@
+¾9cÍé,³a#¹l¿sàŒOpœ-ß PGöõ‰O¸
