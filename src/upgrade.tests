@@ -88,6 +88,15 @@ test "the upgrade finishes though fifty sections don't fit in one change" {
   expect_upgrade_within(16 << 10)
 }
 
+// From room for just the largest section, to room for all of them.
+type Room = Int where 2_048 <= it <= 65_536
+
+test "the upgrade completes every section, as long as each fits in a change by itself" (
+  room: Room,
+) {
+  expect_upgrade_within(room)
+}
+
 // A pick counts round all the facts that there have been, or those that the version lacks.
 type Picks = List<u8> where it.size <= 2
 type OldStep = add(Language, replaces: Picks) | carry(Language, u8)
