@@ -11,14 +11,31 @@ pub fn restore_statements() {
     if row.value().statements.is_empty() { keys.push(row.key()) }
   }
 
-  // Fifty of the largest sections fit in one change.
   for batch in keys.chunks(50) {
-    restored = batch.map(key => replay(database.state(), key))
-    database.change(rules.no_caller(), (state, _) => {
-      for at, key in batch {
-        _ = state.sections.update(key, section => section.restore_statements(restored[at]))
-      }
-    })
+    save(batch.map(key => Restored { key, statements: replay(database.state(), key) }))
+  }
+}
+
+data Restored { key: (Text, Text), statements: Statements }
+
+// Nothing limits how many replaced facts a version states, so a batch may be too large for one
+// change. The store then saves none of it.
+fn save(batch: [Restored]) {
+  decreases batch.size
+
+  database.change(rules.no_caller(), (state, _) => {
+    for restored in batch {
+      _ = state.sections.update(
+        restored.key,
+        section => section.restore_statements(restored.statements),
+      )
+    }
+  }) catch refusal {
+    is_too_large = refusal.status == 413
+    if not is_too_large or batch.size <= 1 { fail refusal }
+
+    save(batch[..batch.size / 2])
+    save(batch[batch.size / 2..])
   }
 }
 
