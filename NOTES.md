@@ -32,5 +32,5 @@ None.
 - A translator works for every pharmacy. Writing a language doesn't count as reading it.
 - Pharmacies and sections are never deleted, so a closure is stated as a fact. The edits of a member who leaves stay, under their id.
 - Ten minutes after logging in, deleting an account takes its password.
-- A text has up to 10,000 characters, and a summary, a name or an address up to 500. None may be blank. A section's name has 1 to 64 of `a-z`, `0-9` and `-`.
+- A text has up to 10,000 characters, and a summary, a name or an address up to 500. None may be blank, or have only invisible characters, though one that was saved that way stays. A section's name has 1 to 64 of `a-z`, `0-9` and `-`.
 - A pharmacy has up to 50 sections, a section up to 200 standing facts, and a member up to 2,000 pharmacies. A full section still takes a fact that replaces a standing one.

@@ -6,7 +6,7 @@ import server/verbs { Verbs }
 import ./languages { Language }
 import ./sections { Edit, NewFact, Refusal, Section, Translation }
 import ./state { database, SavedEdit, State }
-import ./texts { Line, Prose, SectionName }
+import ./texts { NewLine, NewProse, SectionName }
 
 pub fn add_routes(edit router: http.Router<Text>) {
   // The longest text takes 120 KB if JSON escapes every character.
@@ -27,17 +27,17 @@ EditForm is Json { tag = :member("kind") }
 data FactForm {
   language: Language,
   base: Int,
-  text: Prose,
-  summary: Line,
+  text: NewProse,
+  summary: NewLine,
   replaces: FactNumbers = [],
 }
 
-data WordingForm { language: Language, base: Int, text: Prose }
+data WordingForm { language: Language, base: Int, text: NewProse }
 
 data TranslationForm {
   language: Language,
   base: Int,
-  text: Prose,
+  text: NewProse,
   source_revision: Int,
   facts: FactNumbers,
 }

@@ -6,7 +6,7 @@ import server/verbs { Verbs }
 import ./access { Admin }
 import ./paging { Page, PageQuery }
 import ./state { database, Pharmacy }
-import ./texts { Line }
+import ./texts { NewLine }
 
 pub fn add_routes(edit router: http.Router<Text>) {
   router.read("GET /pharmacies", list)
@@ -14,7 +14,7 @@ pub fn add_routes(edit router: http.Router<Text>) {
   router.write("PUT /pharmacies/:pharmacy", update)
 }
 
-data PharmacyForm is Json { name: Line, address: Line }
+data PharmacyForm is Json { name: NewLine, address: NewLine }
 data PharmacyView is Json { id: Text, name: Text, address: Text }
 
 fn view(id: Str, pharmacy: Pharmacy) -> PharmacyView {
