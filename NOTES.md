@@ -1,7 +1,12 @@
 # Notes
 
 ## Open questions for the owner
-None.
+1. **Should staff be told what to drop when they replace a fact that their version lacks?** German says "until 18:00", and French corrects that to 19:00. If German staff then replace the French fact, German is current, and nothing tells them that 18:00 has to go. The reply could list it, or the edit could have to name it too.
+2. **Should a task warn that its source is stale?** Italian has corrected 18:00 to 19:00, and German, still at 18:00, adds a ramp. The Italian translator is handed the German text for the ramp, with no sign that its hours are wrong. The source could list the replaced facts that it states.
+3. **Should a reconciliation be on record?** It can't be undone, and the history doesn't show who made it or when. It could be listed there beside the edits.
+4. **Should staff be able to retire a section?** A fact that's sent to "acess" makes a public section for good. It's work in three languages, and takes one of the 50 places. A retired section could be hidden, and keep its history.
+5. **Should there be a limit on the replaced facts that a version still states?** There's none, nor on the history. Staff who pile up 4,000 in one section make each of its edits take about 30 ms, while other writers wait. A section of over 64 MiB couldn't be saved or upgraded. A limit would refuse new facts in a version that's far behind.
+6. **Should admins be able to manage accounts?** Nobody can change a password, and an admin can only take a member's assignment away. The last admin can delete their own account, and it then takes a start with a new `ADMIN_NAME` to get another.
 
 ## What must always hold
 1. Translating a change never sends it back as work for its original language, and makes no new work for any other.
