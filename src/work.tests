@@ -72,3 +72,23 @@ test "a conflict is listed for those who can settle it, until they do" {
     expect chur.staff.get("/conflicts").json_at("items") == "[]"
   })
 }
+
+test "a source that still states a replaced fact says so, until it takes in the correction" {
+  with_directory(chur => {
+    chur.make([fact("de", 0, "18:00"), translation("it", 0, 1, [1])])
+    chur.make([fact("it", 2, "19:00", replaces: [1]), fact("de", 1, "Rampe")])
+    work = chur.translator.get("/work")
+    expect work.json_at("items.0.tasks.0.lacks")
+      == `[{"fact":4,"origin":"de","summary":"Rampe","outdated":[],"included_in":["de"]}]`
+    expect work.json_at("items.0.tasks.0.source")
+      == `{"language":"de","revision":4,"text":"Rampe","facts":[4],"outdated":[1]}`
+
+    chur.make([wording("de", 4)])
+    expect chur.translator.get("/work").json_at("items.0.tasks.0.source")
+      == `{"language":"de","revision":5,"text":"reworded","facts":[4],"outdated":[1]}`
+
+    chur.make([translation("de", 5, 3, [3])])
+    expect chur.translator.get("/work").json_at("items.0.tasks.0.source")
+      == `{"language":"de","revision":6,"text":"in de","facts":[4],"outdated":[]}`
+  })
+}
