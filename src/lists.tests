@@ -12,7 +12,7 @@ with scenarios
 data Work is Json { pharmacy: Text, section: Text, disputed: Bool, tasks: List<Task> }
 data Task { language: Language, base: Int, lacks: List<Lacked>, source: Source? }
 data Lacked { fact: Int, origin: Language, outdated: List<Int>, included_in: List<Language> }
-data Source { language: Language, revision: Int, facts: List<Int> }
+data Source { language: Language, revision: Int, facts: List<Int>, outdated: List<Int> = [] }
 data Dispute is Json { pharmacy: Text, section: Text, facts: List<Contested> }
 data Contested { fact: Int, conflicts_with: List<Int> }
 
@@ -43,6 +43,7 @@ fn Place.task(self, language: Language, reads: [Language]) -> Task? {
     language: best,
     revision: @model.revision(best),
     facts: lacking.filter(number => @model.known(best).has(number)),
+    outdated: @model.still_stated(best).filter(number => not @model.standing().has(number)),
   })
 
   Task { language, base: @model.revision(language), lacks, source }
@@ -161,6 +162,31 @@ test "the lists have all of each caller's work and conflicts, and nothing else" 
         expect all_pages<Dispute>(member, "/conflicts", limit)
           == disputes.filter(dispute => assignment.pharmacies.has(dispute.pharmacy))
       }
+    }
+  })
+}
+
+// Those actions are spread too thinly for corrections to pile up, so these all go to one section.
+type History = List<Action> where it.size <= 16
+
+// Returns a section in which every version states the same two facts.
+fn add_shared_place(admin: TestClient) -> Place {
+  var place = Place { pharmacy: add_pharmacy(admin, "Steinbock"), section: "access" }
+  for action in [Action.add(:de), :add(:de), :catch_up] { place.act(admin, action) }
+  place
+}
+
+test "any source comes with just the replaced facts that it states" (actions: History) {
+  set_time_limit(5m)
+  with_server(() => {
+    admin = log_in("chief")
+    var place = add_shared_place(admin)
+    for action in actions { place.act(admin, action) }
+
+    for source in Language.all {
+      assignment = Assignment { reads: [source], writes: [:de, :fr, :it, :rm] }
+      give(admin, admin, assignment)
+      expect all_pages<Work>(admin, "/work", 1).first() == place.work(assignment)
     }
   })
 }
