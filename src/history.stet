@@ -105,6 +105,14 @@ pub proof fn no_standing_fact_is_outdated(
   prove section.includes(section.facts[correction].origin, correction)
 }
 
+// Whoever is handed a source is warned of each replaced fact in it, and of nothing else (rule 13).
+pub proof fn warning_is_exact(section: Section, history: [Edit], source: Language, number: Int) {
+  require section.follows(history)
+  claim section.outdated_in(source).has(number)
+    == (still_states(history, section.last_edit, source, number)
+      and not stands(history, section.last_edit, number))
+}
+
 // A reader who's told that a version is current finds every standing fact there, and no replaced
 // one.
 pub proof fn current_version_states_just_what_stands(

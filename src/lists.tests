@@ -12,7 +12,7 @@ with scenarios
 data Work is Json { pharmacy: Text, section: Text, disputed: Bool, tasks: List<Task> }
 data Task { language: Language, base: Int, lacks: List<Lacked>, source: Source? }
 data Lacked { fact: Int, origin: Language, outdated: List<Int>, included_in: List<Language> }
-data Source { language: Language, revision: Int, facts: List<Int>, outdated: List<Int> = [] }
+data Source { language: Language, revision: Int, facts: List<Int>, outdated: List<Int> }
 data Dispute is Json { pharmacy: Text, section: Text, facts: List<Contested> }
 data Contested { fact: Int, conflicts_with: List<Int> }
 

@@ -154,6 +154,15 @@ pub fn Section.lacking(self, language: Language) -> List<Int> {
   @facts.keys().filter(number => not @facts[number].is_in(language))
 }
 
+// Returns the facts that a version still states and that no longer stand, in ascending order.
+pub fn Section.outdated_in(self, language: Language) -> List<Int> {
+  claim every number: Int {
+    result.has(number) == (@statements.states(language, number) and not @facts.has(number))
+  }
+
+  @statements.stated_by(language).filter(number => not @facts.has(number))
+}
+
 pub fn Section.is_current(self, language: Language) -> Bool {
   claim result
     == (@versions.at(language) is not none

@@ -22,6 +22,13 @@ pub fn Statements.states(self, language: Language, number: Int) -> Bool {
   @facts.get(number) is some(fact) and fact.stated_in.at(language)
 }
 
+// Returns all that a version still states, in ascending order.
+pub fn Statements.stated_by(self, language: Language) -> List<Int> {
+  claim every number: Int { result.has(number) == @states(language, number) }
+
+  @facts.keys().filter(number => @states(language, number)).sorted()
+}
+
 pub spec fn Statements.is_stated(self, number: Int) -> Bool {
   @states(:de, number) or @states(:fr, number) or @states(:it, number) or @states(:rm, number)
 }

@@ -30,7 +30,8 @@ data LackedFact {
   included_in: List<Language>,
 }
 
-data Source { language: Language, revision: Int, text: Text, facts: List<Int> }
+// `facts` are the ones to carry over, and `outdated` the ones that mustn't be copied with them.
+data Source { language: Language, revision: Int, text: Text, facts: List<Int>, outdated: List<Int> }
 
 spec fn Task.is_right(self, section: Section, language: Language, reads: [Language]) -> Bool {
   @language == language
@@ -59,6 +60,7 @@ spec fn Task.has_readable_source(self, section: Section, reads: [Language]) -> B
     and source.revision == section.revision(source.language)
     and section.versions.at(source.language)?.text == source.text
     and source.facts == sources.supplied(section, source.language, @language)
+    and source.outdated == section.outdated_in(source.language)
 }
 
 fn task(section: Section, language: Language, reads: [Language]) -> Task? {
@@ -83,6 +85,7 @@ fn task(section: Section, language: Language, reads: [Language]) -> Task? {
     revision: section.revision(best),
     text: section.text_in(best) else panic("a version that includes a fact has a text"),
     facts: sources.supplied(section, best, language),
+    outdated: section.outdated_in(best),
   })
 
   Task {

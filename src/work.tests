@@ -13,7 +13,7 @@ test "a translator sees work at once, and a source as soon as they can read one"
 
     chur.make([translation("de", 0, 1, [1]), wording("de", 2)])
     expect chur.translator.get("/work").json_at("items.0.tasks.0.source")
-      == `{"language":"de","revision":3,"text":"reworded","facts":[1]}`
+      == `{"language":"de","revision":3,"text":"reworded","facts":[1],"outdated":[]}`
 
     expect chur.translator.post(chur.edits(), translation("it", 0, 3, [1])).status() == 201
     chur.make([wording("rm", 1)])
