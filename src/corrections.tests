@@ -1,4 +1,4 @@
-// What translators are told to drop when a fact has been corrected in several languages.
+// What translators and staff are told to drop when a fact has been corrected.
 import server/scenarios
 import ./scenes { Directory, fact, translation, with_directory, wording }
 
@@ -75,5 +75,46 @@ test "both corrections of a fact that a version never had drop what that fact re
     chur.make([fact("de", 1, "19:00", replaces: [1]), translation("fr", 0, 3, [3])])
     chur.make([fact("de", 3, "20:00", replaces: [3]), fact("fr", 4, "21:00", replaces: [3])])
     expect chur.work() == ["de: 6 []", "fr: 5 []", "it: 5 [1], 6 [1]", "rm: 5 [], 6 []"]
+  })
+}
+
+// Has the staff make these edits, and returns what each reply says was dropped.
+fn dropped_by(chur: Directory, forms: [Text]) -> List<Text> {
+  forms.map(form => chur.staff.post(chur.edits(), form).json_at("dropped"))
+}
+
+test "each kind of edit says what it dropped" {
+  with_directory(chur => {
+    forms = [
+      fact("de", 0, "18:00"),
+      translation("it", 0, 1, [1]),
+      fact("it", 2, "19:00", replaces: [1]),
+      fact("de", 1, "Rampe"),
+      wording("de", 4),
+      translation("de", 5, 3, [3]),
+    ]
+    expect dropped_by(chur, forms) == ["[]", "[]", "[1]", "[]", "[]", "[1]"]
+  })
+}
+
+test "staff who replace a fact that their version lacks are told what it had replaced there" {
+  (language, base, dropped) = each(("de", 1, "[1]"), ("rm", 0, "[]"))
+  with_directory(chur => {
+    chur.make([fact("de", 0, "18:00"), translation("fr", 0, 1, [1])])
+    chur.make([fact("fr", 2, "19:00", replaces: [1])])
+    expect chur.staff.post(chur.edits(), fact(language, base, "20:00", replaces: [3])).body
+      == `{"revision":4,"current":true,"lacks":[],"conflicts_with":[],"dropped":` + dropped + `}`
+  })
+}
+
+test "dropped facts are in ascending order, and only those that the version stated" {
+  with_directory(chur => {
+    chur.make([fact("de", 0, "18:00"), fact("de", 1, "Rampe"), translation("fr", 0, 2, [1, 2])])
+    forms = [
+      fact("fr", 3, "Ascenseur", replaces: [2]),
+      fact("fr", 4, "Fermé", replaces: [4, 1]),
+      translation("de", 2, 5, [5]),
+    ]
+    expect dropped_by(chur, forms) == ["[2]", "[1,4]", "[1,2]"]
   })
 }
