@@ -1,4 +1,5 @@
-// Every page of /work and /conflicts, for each kind of caller, against a model of each section.
+// Every page of /work and /conflicts, for each kind of caller, and what each edit says that it
+// dropped, against a model of each section.
 import json { Json }
 import server/scenarios { TestClient, kill, start }
 import ./access { Assignment }
@@ -15,6 +16,7 @@ data Lacked { fact: Int, origin: Language, outdated: List<Int>, included_in: Lis
 data Source { language: Language, revision: Int, facts: List<Int>, outdated: List<Int> }
 data Dispute is Json { pharmacy: Text, section: Text, facts: List<Contested> }
 data Contested { fact: Int, conflicts_with: List<Int> }
+data Outcome is Json { dropped: List<Int> = [] }
 
 // One section of one pharmacy.
 data Place { pharmacy: Text, section: Text, model: Model = Model {} }
@@ -55,9 +57,12 @@ fn Place.work(self, assignment: Assignment) -> Work? {
   Work { pharmacy: @pharmacy, section: @section, disputed: @dispute() is not none, tasks }
 }
 
+// `correct` replaces a fact that the version states, and `overrule` ones that it may never have
+// had.
 type Action =
   | add(Language)
   | correct(Language)
+  | overrule(Language)
   | carry(Language, source: Language)
   | catch_up
   | settle
@@ -66,6 +71,7 @@ fn Place.act(edit self, staff: TestClient, action: Action) {
   match action {
     :add(language) => @state(staff, language, [])
     :correct(language) => @state(staff, language, copy @model.still_stated(language).first_items(1))
+    :overrule(language) => @state(staff, language, @model.standing().last_items(2).reversed())
     :carry(language, source) => @translate(staff, language, source)
     :catch_up => for language in Language.all {
       for source in Language.all { @translate(staff, language, source) }
@@ -80,16 +86,33 @@ fn Place.act(edit self, staff: TestClient, action: Action) {
 
 fn Place.state(edit self, staff: TestClient, language: Language, replaces: List<Int>) {
   form = fact(language.name, @model.revision(language), "News", replaces)
-  expect staff.post("{@path()}/edits", form).status() == 201
-  @model.add_fact(language, replaces)
+  @send(staff, language, form, model => model.add_fact(language, replaces))
 }
 
 fn Place.translate(edit self, translator: TestClient, language: Language, from: Language) {
   task = @task(language, [from]) else return
   source = task.source else return
   form = translation(language.name, task.base, source.revision, source.facts)
-  expect translator.post("{@path()}/edits", form).status() == 201
-  @model.add_translation(language, source.revision, source.facts)
+  @send(translator, language, form, model => {
+    model.add_translation(language, source.revision, source.facts)
+  })
+}
+
+// Makes an edit on the server and in the model, and compares what it dropped.
+fn Place.send(
+  edit self,
+  caller: TestClient,
+  language: Language,
+  form: Str,
+  follow: fn(edit Model),
+) {
+  reply = caller.post("{@path()}/edits", form)
+  expect reply.status() == 201
+
+  stated = @model.still_stated(language)
+  follow(edit @model)
+  expect json.decode<Outcome>(reply.body).dropped
+    == stated.filter(number => not @model.still_stated(language).has(number))
 }
 
 // Returns two sections in each of three new pharmacies, in the order that they're listed in.
@@ -176,7 +199,9 @@ fn add_shared_place(admin: TestClient) -> Place {
   place
 }
 
-test "any source comes with just the replaced facts that it states" (actions: History) {
+test "any edit says just what it dropped, and any source just the replaced facts that it states" (
+  actions: History,
+) {
   set_time_limit(5m)
   with_server(() => {
     admin = log_in("chief")
