@@ -63,8 +63,45 @@ fn to_edit(form: EditForm, state: State, pharmacy: Str, section: Str) -> Edit {
   }
 }
 
-// What the edit left its version lacking, and the facts that a new one is in conflict with.
-data Outcome is Json { revision: Int, current: Bool, lacks: List<Int>, conflicts_with: List<Int> }
+// What the edit left its version lacking, the facts that a new one is in conflict with, and those
+// that the version no longer states.
+data Outcome is Json {
+  revision: Int,
+  current: Bool,
+  lacks: List<Int>,
+  conflicts_with: List<Int>,
+  dropped: List<Int>,
+}
+
+// Makes the edit and returns what its author is told, or fails with a Refusal.
+fn apply_and_report(edit section: Section, new: Edit) -> Outcome {
+  claim if succeeds {
+    every number: Int {
+      result.dropped.has(number)
+        == ((old section).statements.states(new.language, number)
+          and not section.statements.states(new.language, number))
+    }
+  }
+
+  // Nobody is told to take a true statement out of their text.
+  claim if succeeds and (old section).is_consistent() {
+    every number in result.dropped { not section.facts.has(number) }
+  }
+
+  stated = section.statements.stated_by(new.language)
+  section.apply(new)
+  Outcome {
+    revision: section.last_edit,
+    current: section.is_current(new.language),
+    lacks: section.lacking(new.language),
+    conflicts_with: if new.change is :fact(_) {
+      section.conflicts_of(section.last_edit)
+    } else {
+      []
+    },
+    dropped: stated.filter(number => not section.statements.states(new.language, number)),
+  }
+}
 
 fn make_edit(
   caller: SignedIn<Text>,
@@ -79,21 +116,15 @@ fn make_edit(
     if not state.rights(tx.user_id, tx.role).may_make(pharmacy, new) { fail error.forbidden() }
 
     var row = state.sections.get((pharmacy, section)) else Section()
-    row.apply(new) catch refusal { fail to_error(refusal) }
-    revision = row.last_edit
+    outcome = apply_and_report(edit row, new) catch refusal { fail to_error(refusal) }
     state.sections.put((pharmacy, section), row)
-    state.history.insert((pharmacy, section, revision), SavedEdit {
+    state.history.insert((pharmacy, section, outcome.revision), SavedEdit {
       content: new,
       author: tx.user_id,
       at: tx.now,
     })
 
-    Created(Outcome {
-      revision,
-      current: row.is_current(new.language),
-      lacks: row.lacking(new.language),
-      conflicts_with: if new.change is :fact(_) { row.conflicts_of(revision) } else { [] },
-    }).respond()
+    Created(outcome).respond()
   })
 }
 

@@ -16,7 +16,7 @@ data Lacked { fact: Int, origin: Language, outdated: List<Int>, included_in: Lis
 data Source { language: Language, revision: Int, facts: List<Int>, outdated: List<Int> }
 data Dispute is Json { pharmacy: Text, section: Text, facts: List<Contested> }
 data Contested { fact: Int, conflicts_with: List<Int> }
-data Outcome is Json { dropped: List<Int> = [] }
+data Outcome is Json { dropped: List<Int> }
 
 // One section of one pharmacy.
 data Place { pharmacy: Text, section: Text, model: Model = Model {} }
