@@ -7,3 +7,6 @@ limits src/main.stet
   // `including` lets an operator link a subfolder to another disk, which they name in MORE_DATA.
   may edit ($DATA or data) including $MORE_DATA
   nobody may use saved_state.Tx.skip_proof
+  // These are the only ways to remove, disable or lower an admin, and one has to remain.
+  nobody may use members.delete_account, members.allowed_by_app
+  only src/accounts may use members.as_self
