@@ -1,8 +1,10 @@
 // Signing up, logging in and leaving.
+import error
 import server/account
 import server/http { Anyone, NoLimit, Request, Response, SignedIn }
-import server/members
+import server/members { Members }
 import server/verbs { Verbs }
+import ./access
 import ./state { database, State }
 
 pub fn add_routes(edit router: http.Router<Text>) {
@@ -34,5 +36,20 @@ fn log_out(caller: SignedIn<Text>, request: Request) -> Response {
 // Ten minutes after logging in, a member has to send their password to do this.
 fn leave(caller: SignedIn<Text>, request: Request) -> Response {
   password = account.password_if_sent(request)
-  members.delete_account(request, caller, password, database, password_grace: 600s)
+  members.confirm_caller(request, caller, password, database, grace: 600s)
+
+  // The check is in the change, so two admins who leave at once can't each count on the other.
+  database.write(request, caller, (_, tx) => {
+    if tx.role >= access.admin_role and not has_other_admin(tx.members, caller.id) {
+      fail error.conflict("The only admin can't leave.", code: "last_admin")
+    }
+
+    tx.allow_when_full()
+    members.remove_account(edit tx, caller.id, members.as_self(), database)
+    http.empty(204)
+  })
+}
+
+fn has_other_admin(everyone: Members, id: Str) -> Bool {
+  everyone.list().items.any(member => member.role >= access.admin_role and member.id != id)
 }
