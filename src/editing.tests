@@ -75,6 +75,16 @@ test "each caller may make just their own kinds of edit, in their own languages"
   })
 }
 
+test "a translation that isn't allowed gets 403, even if its source doesn't exist" {
+  with_directory(chur => {
+    chur.make([fact("de", 0, "Rampe")])
+    expect chur.translator.post(chur.edits(), translation("fr", 0, 99, [1])).status() == 403
+
+    allowed = chur.translator.post(chur.edits(), translation("it", 0, 99, [1]))
+    expect allowed.status() == 409 and allowed.text_at("error") == "unknown_source"
+  })
+}
+
 test "an edit that doesn't fit is refused with its reason, and uses up no revision" {
   with_directory(chur => {
     chur.make([fact("de", 0, "Rampe"), fact("de", 1, "Lift")])
