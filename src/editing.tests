@@ -85,6 +85,41 @@ test "a translation that isn't allowed gets 403, even if its source doesn't exis
   })
 }
 
+// The section below has revisions 1 to 3, so these may or may not fit it.
+type Number = Int where -1 <= it <= 5
+type Numbers = List<Number> where it.size <= 2
+
+test "an edit gets 403 just if its caller may not make it, however it fits the section" (
+  language: Language,
+  base: Number,
+  source_revision: Number,
+  named: Numbers,
+) {
+  facts = Set.of(named).keys().map(number => Int(number))
+  with_directory(chur => {
+    chur.make([
+      fact("de", 0, "18:00"),
+      fact("fr", 0, "19:00", replaces: [1]),
+      fact("it", 0, "Scala"),
+    ])
+    stranger = scenes.sign_up("stranger")
+
+    // Each has whether the translator may send it.
+    forms = [
+      (fact(language.name, base, "Lift", facts), false),
+      (wording(language.name, base), language == :it),
+      (translation(language.name, base, source_revision, facts), language == :it),
+    ]
+
+    for path in [chur.edits(), chur.edits("unwritten")] {
+      for (form, is_allowed) in forms {
+        expect stranger.post(path, form).status() == 403
+        expect (chur.translator.post(path, form).status() != 403) == is_allowed
+      }
+    }
+  })
+}
+
 test "an edit that doesn't fit is refused with its reason, and uses up no revision" {
   with_directory(chur => {
     chur.make([fact("de", 0, "Rampe"), fact("de", 1, "Lift")])
