@@ -1,7 +1,6 @@
 // Who may do what.
 import server/http
 import ./languages { Language }
-import ./sections { Edit }
 
 pub const admin_role = 1
 
@@ -23,11 +22,9 @@ pub fn Rights.decides_facts(self, pharmacy: Str) -> Bool {
   @is_admin or @assignment.pharmacies.has(pharmacy)
 }
 
-pub fn Rights.may_make(self, pharmacy: Str, new: Edit) -> Bool {
-  match new.change {
-    :fact(_) => @decides_facts(pharmacy)
-    :wording | :translation(_) => @decides_facts(pharmacy) or @assignment.writes.has(new.language)
-  }
+// Whether they may reword a pharmacy's version in this language, and translate into it.
+pub fn Rights.may_write(self, pharmacy: Str, language: Language) -> Bool {
+  @decides_facts(pharmacy) or @assignment.writes.has(language)
 }
 
 // The history names its authors, so it's only for those who may edit.

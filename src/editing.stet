@@ -3,6 +3,7 @@ import error
 import json { Json }
 import server/http { Created, Reply, Request, Response, SignedIn }
 import server/verbs { Verbs }
+import ./access { Rights }
 import ./languages { Language }
 import ./sections { Edit, NewFact, Refusal, Section, Translation }
 import ./state { database, SavedEdit, State }
@@ -40,6 +41,14 @@ data TranslationForm {
   text: NewProse,
   source_revision: Int,
   facts: FactNumbers,
+}
+
+fn is_allowed(form: EditForm, rights: Rights, pharmacy: Str) -> Bool {
+  match form {
+    :fact(_) => rights.decides_facts(pharmacy)
+    :wording(wording) => rights.may_write(pharmacy, wording.language)
+    :translation(translation) => rights.may_write(pharmacy, translation.language)
+  }
 }
 
 fn to_edit(form: EditForm, state: State, pharmacy: Str, section: Str) -> Edit {
@@ -112,9 +121,9 @@ fn make_edit(
 ) -> Response {
   database.write(request, caller, (state, tx) => {
     if not state.pharmacies.has(pharmacy) { fail error.not_found() }
-    new = to_edit(form, state, pharmacy, section)
-    if not state.rights(tx.user_id, tx.role).may_make(pharmacy, new) { fail error.forbidden() }
+    if not is_allowed(form, state.rights(tx.user_id, tx.role), pharmacy) { fail error.forbidden() }
 
+    new = to_edit(form, state, pharmacy, section)
     var row = state.sections.get((pharmacy, section)) else Section()
     outcome = apply_and_report(edit row, new) catch refusal { fail to_error(refusal) }
     state.sections.put((pharmacy, section), row)
