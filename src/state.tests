@@ -195,3 +195,23 @@ test "what a version states changes only with an edit" {
   broken = refusal_from(before, "chief", state => state.sections.put(key, swapped))
   expect broken is some(rule) and rule.contains("only by an edit on record")
 }
+
+// German states fact 1, French fact 2 and Italian fact 3, so each is in conflict with the others.
+fn disputed_state() -> State {
+  var state = State {}
+  state.assignments.put("ann", Assignment { pharmacies: ["chur"] })
+  for language in [Language.de, :fr, :it] { add_edit(edit state, "ann", language, news()) }
+  state
+}
+
+// Changes the section alone.
+fn settle(edit state: State, facts: [Int]) {
+  _ = state.sections.update(key, section => {
+    section.reconcile(facts) catch _ { panic("the reconciliation is valid") }
+  })
+}
+
+test "not even staff end a conflict without a record" {
+  expect refusal_from(disputed_state(), each("ann", "chief"), state => settle(edit state, [2, 1]))
+    is not none
+}
