@@ -1,9 +1,9 @@
-// Whether an edit accounts for what changed in a section. `made` is none if no edit was recorded.
-// The store's rules ask this of every change, so it shares no logic with the code that makes edits.
+// Whether what's on record accounts for what changed in a section. The store's rules ask this of
+// every change, so it shares no logic with the code that makes edits and reconciliations.
 import ./languages { Language }
 import ./sections { Edit, Fact, Section, Version }
 
-// This leaves out conflicts, which staff settle without an edit.
+// `made` is none if no edit was recorded. This leaves conflicts to `explains_conflicts`.
 pub fn explains(made: Edit?, was: Section, now: Section) -> Bool {
   explains_texts(made, was, now)
     and explains_facts(made, was, now)
@@ -77,4 +77,45 @@ fn declares(made: Edit, revision: Int, number: Int) -> Bool {
 // A section from the first release is given its statements once, with no edit.
 fn explains_statements(made: Edit?, was: Section, now: Section) -> Bool {
   made is not none or was.statements.is_empty() or now.statements == was.statements
+}
+
+// `reconciled` has the facts of the reconciliation that was recorded, or is empty if none was.
+pub fn explains_conflicts(reconciled: [Int], was: Section, now: Section) -> Bool {
+  // While both of its facts stand, a conflict ends just if the record names them both.
+  claim if result {
+    every earlier: Int {
+      every later: Int {
+        if was.in_conflict(earlier, later) and now.facts.has(earlier) and now.facts.has(later) {
+          now.in_conflict(earlier, later) == not (reconciled.has(earlier) and reconciled.has(later))
+        }
+      }
+    }
+  }
+
+  now.facts.all((later, fact) => {
+    old_fact = was.facts.get(later) else return has_all_conflicts(fact, was, now)
+    if reconciled.has(later) {
+      fact.unaware_of == old_fact.unaware_of.filter(earlier => not reconciled.has(earlier))
+    } else {
+      fact.unaware_of == old_fact.unaware_of
+    }
+  })
+}
+
+// Otherwise a conflict could be cleared in the very change that starts it.
+fn has_all_conflicts(added: Fact, was: Section, now: Section) -> Bool {
+  was.facts.all((earlier, _) => {
+    not now.facts.has(earlier)
+      or added.unaware_of.has(earlier) == (credit(was, added.origin, earlier) is none)
+  })
+}
+
+// Whether these facts all stood, and a conflict among them has ended.
+pub fn were_reconciled(facts: [Int], was: Section, now: Section) -> Bool {
+  facts.all(number => was.facts.has(number) and now.facts.has(number))
+    and facts.any(later => {
+      was.facts[later].unaware_of.any(earlier => {
+        facts.has(earlier) and not now.facts[later].unaware_of.has(earlier)
+      })
+    })
 }

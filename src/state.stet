@@ -11,6 +11,9 @@ pub data Pharmacy { name: Line, address: Line }
 
 pub data SavedEdit { content: Edit, author: Text, at: Moment }
 
+// `facts` are in ascending order, and `after` was the section's latest revision at the time.
+pub data SavedReconciliation { facts: List<Int>, after: Int, author: Text, at: Moment }
+
 pub type State {
   pub pharmacies: store.Table<Text, Pharmacy> = store.Table(),
   // By member.
@@ -19,6 +22,8 @@ pub type State {
   pub sections: store.Table<(Text, Text), Section> = store.Table(),
   // By pharmacy, section name and revision.
   pub history: store.Table<(Text, Text, Int), SavedEdit> = store.Table(),
+  // By pharmacy, section name and place in that section's list, from 1. Earlier releases kept none.
+  pub reconciliations: store.Table<(Text, Text, Int), SavedReconciliation> = store.Table(),
 }
 
 pub State is store.Tables
@@ -73,7 +78,7 @@ pub State is saved_state.Stored {
 
   fn rules(before: State, after: State, edit tx: Tx) {
     // A new table won't compile until it's listed here.
-    State { pharmacies, assignments, sections, history } = after
+    State { pharmacies, assignments, sections, history, reconciliations } = after
 
     is_admin = tx.role >= access.admin_role
     listed_by_admin = pharmacies.all_changes(before.pharmacies, (_, _, _) => is_admin)
@@ -157,6 +162,48 @@ pub State is saved_state.Stored {
 
     kept_is_explained = tx.keeps_rule("a section changes only by an edit on record", is_explained)
     proved require kept_is_explained
+
+    is_settled = sections.all_changes(before.sections, ((pharmacy, name), old_row, row) => {
+      now = row else return false
+      was = old_row else return true
+      key = (pharmacy, name, before.reconciliations.count_under((pharmacy, name)) + 1)
+      recorded = if before.reconciliations.has(key) { none } else { reconciliations.get(key) }
+      saved = recorded else return audit.explains_conflicts([], was, now)
+      audit.explains_conflicts(saved.facts, was, now)
+    })
+
+    kept_is_settled = tx.keeps_rule(
+      "a conflict ends only by a replacement or a reconciliation on record",
+      is_settled,
+    )
+    proved require kept_is_settled
+
+    is_made = reconciliations.all_changes(
+      before.reconciliations,
+      ((pharmacy, name, place), _, row) => {
+        saved = row else return true
+        was = before.sections.get((pharmacy, name)) else return false
+        now = sections.get((pharmacy, name)) else return false
+        place == before.reconciliations.count_under((pharmacy, name)) + 1
+          and saved.after == was.last_edit
+          and audit.were_reconciled(saved.facts, was, now)
+      },
+    )
+
+    kept_is_made = tx.keeps_rule("a reconciliation is recorded once, as it was made", is_made)
+    proved require kept_is_made
+
+    names_author = reconciliations.all_changes(before.reconciliations, (_, _, row) => {
+      saved = row else return true
+      saved.author == tx.user_id and saved.at == tx.now
+    })
+
+    kept_names_author = tx.keeps_rule("a reconciliation has its true author and time", names_author)
+    proved require kept_names_author
+
+    is_final = reconciliations.all_old_rows(before.reconciliations, _ => false)
+    kept_is_final = tx.keeps_rule("a reconciliation is never changed or lost", is_final)
+    proved require kept_is_final
 
     within_limit = sections.all_changes(
       before.sections,

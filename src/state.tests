@@ -212,6 +212,87 @@ fn settle(edit state: State, facts: [Int]) {
 }
 
 test "not even staff end a conflict without a record" {
-  expect refusal_from(disputed_state(), each("ann", "chief"), state => settle(edit state, [2, 1]))
+  broken = refusal_from(disputed_state(), each("ann", "chief"), state => settle(edit state, [2, 1]))
+  expect broken is some(rule) and rule.contains("a conflict ends only")
+}
+
+fn record_of(take facts: List<Int>, author: Str = "ann") -> SavedReconciliation {
+  SavedReconciliation { facts, after: 3, author, at: Moment.epoch() }
+}
+
+// Settles these facts, and records something that may differ.
+fn reconcile(edit state: State, facts: [Int], take saved: SavedReconciliation, place: Int = 1) {
+  settle(edit state, facts)
+  state.reconciliations.put(("chur", "access", place), saved)
+}
+
+fn staff_break(rule: Str, before: State, change: fn(edit State)) -> Bool {
+  refusal_from(before, "ann", change) is some(broken) and broken.contains(rule)
+}
+
+test "only a pharmacy's staff and the admins reconcile" {
+  (member, is_staff) = each(("ann", true), ("chief", true), ("stranger", false), ("", false))
+  broken = refusal_from(disputed_state(), member, state => {
+    reconcile(edit state, [2, 1], record_of([1, 2], member))
+  })
+
+  expect (broken is none) == is_staff
+}
+
+test "no edit clears a conflict on the side, even one that it has just started" {
+  (change, facts) = each(
+    (Change.wording, [1, 2]),
+    (carried(:fr, 2, [2]), [1, 2]),
+    (news(replaces: [3]), [1, 2]),
+    (news(), [2, 4]),
+  )
+
+  before = disputed_state()
+  expect refusal_from(before, "ann", state => add_edit(edit state, "ann", :de, change)) is none
+  expect staff_break("a conflict ends only", before, state => {
+    add_edit(edit state, "ann", :de, change)
+    settle(edit state, facts)
+  })
+}
+
+test "a reconciliation ends just the conflicts that its record names" {
+  choices: List<List<Int>> = [[1, 2], [1, 3], [2, 3], [1, 2, 3]]
+  (made, recorded) = (each(choices), each(choices))
+  is_refused = staff_break("a conflict ends only", disputed_state(), state => {
+    reconcile(edit state, made, record_of(recorded))
+  })
+
+  expect is_refused == (made != recorded)
+}
+
+test "a reconciliation's record is true" {
+  honest = record_of([1, 2])
+  (rule, saved, place) = each(
+    ("true author and time", record_of([1, 2], "chief"), 1),
+    ("true author and time", SavedReconciliation { ..honest, at: honest.at + 1h }, 1),
+    ("as it was made", SavedReconciliation { ..honest, after: 2 }, 1),
+    ("as it was made", record_of([1, 2, 99]), 1),
+    ("a conflict ends only", honest, 2),
+  )
+
+  expect staff_break(rule, disputed_state(), state => reconcile(edit state, [1, 2], saved, place))
+}
+
+test "a reconciliation isn't recorded twice, rewritten, lost or undone" {
+  var before = disputed_state()
+  reconcile(edit before, [1, 2], record_of([1, 2]))
+
+  expect staff_break("recorded once", before, state => {
+    state.reconciliations.put(("chur", "access", 2), record_of([1, 2]))
+  })
+
+  expect staff_break("never changed or lost", before, state => {
+    state.reconciliations.remove(("chur", "access", 1))
+  })
+
+  expect refusal_from(before, "ann", state => reconcile(edit state, [1, 3], record_of([1, 3])))
     is not none
+
+  unsettled = disputed_state().sections.get(key) else panic("it was just made")
+  expect staff_break("a conflict ends only", before, state => state.sections.put(key, unsettled))
 }
