@@ -112,10 +112,9 @@ fn has_all_conflicts(added: Fact, was: Section, now: Section) -> Bool {
 
 // Whether these facts all stood, and a conflict among them has ended.
 pub fn were_reconciled(facts: [Int], was: Section, now: Section) -> Bool {
-  facts.all(number => was.facts.has(number) and now.facts.has(number))
-    and facts.any(later => {
-      was.facts[later].unaware_of.any(earlier => {
-        facts.has(earlier) and not now.facts[later].unaware_of.has(earlier)
-      })
+  facts.all(number => was.facts.has(number) and now.facts.has(number)) and facts.any(later => {
+    was.facts[later].unaware_of.any(earlier => {
+      facts.has(earlier) and not now.facts[later].unaware_of.has(earlier)
     })
+  })
 }

@@ -6,7 +6,7 @@ import server/verbs { Verbs }
 import ./access { Rights }
 import ./languages { Language }
 import ./sections { Edit, NewFact, Refusal, Section, Translation }
-import ./state { database, SavedEdit, State }
+import ./state { database, SavedEdit, SavedReconciliation, State }
 import ./texts { NewLine, NewProse, SectionName }
 
 pub fn add_routes(edit router: http.Router<Text>) {
@@ -150,7 +150,16 @@ fn reconcile(
     var row = error.found(state.sections.get((pharmacy, section)))
     if not state.rights(tx.user_id, tx.role).decides_facts(pharmacy) { fail error.forbidden() }
 
-    row.reconcile(form.facts) catch refusal { fail to_error(refusal) }
+    facts = form.facts.sorted()
+    row.reconcile(facts) catch refusal { fail to_error(refusal) }
+    place = state.reconciliations.count_under((pharmacy, section)) + 1
+    state.reconciliations.insert((pharmacy, section, place), SavedReconciliation {
+      facts,
+      after: row.last_edit,
+      author: tx.user_id,
+      at: tx.now,
+    })
+
     state.sections.put((pharmacy, section), row)
     http.empty(204)
   })
