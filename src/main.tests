@@ -163,6 +163,22 @@ test "only those who may edit a section can tell who made an edit" {
   })
 }
 
+test "only those who may edit a section can tell who reconciled it" {
+  set_time_limit(5m)
+  two_worlds.run(with_server, worlds => {
+    chur = scenes.set_up_directory()
+    chur.make([fact("fr", 0, "Escalier"), fact("de", 0, "Rampe")])
+    others = outsiders(chur)
+    _ = worlds.secretly_either(
+      owner: chur.staff,
+      outsiders: others,
+      () => chur.staff.post(chur.reconciliations(), `{"facts":[1,2]}`),
+      () => chur.admin.post(chur.reconciliations(), `{"facts":[1,2]}`),
+    )
+    try_to_reconcile(chur, others)
+  })
+}
+
 test "only a member and the admins can tell what they're assigned" {
   set_time_limit(5m)
   two_worlds.run(with_server, worlds => {

@@ -6,13 +6,14 @@ import server/verbs { Verbs }
 import ./languages { Language, PerLanguage, per_language }
 import ./paging { Page, PageQuery }
 import ./sections { Change, Section }
-import ./state { database }
+import ./state { database, SavedReconciliation, State }
 import ./texts { SectionName }
 
 pub fn add_routes(edit router: http.Router<Text>) {
   router.read("GET /pharmacies/:pharmacy/versions/:language", show_entry)
   router.read("GET /pharmacies/:pharmacy/sections/:section", show_section)
   router.read("GET /pharmacies/:pharmacy/sections/:section/edits", list_edits)
+  router.read("GET /pharmacies/:pharmacy/sections/:section/reconciliations", list_reconciliations)
 }
 
 // A pharmacy's whole entry in one language.
@@ -102,6 +103,11 @@ fn show_section(_: Anyone, request: Request, pharmacy: Str, section: SectionName
   })
 }
 
+fn check_history_access(state: State, caller: SignedIn<Text>, pharmacy: Str, section: Str) {
+  if not state.sections.has((pharmacy, section)) { fail error.not_found() }
+  if not state.rights(caller.id, caller.role).sees_history(pharmacy) { fail error.forbidden() }
+}
+
 data EditView is Json {
   revision: Int,
   language: Language,
@@ -120,13 +126,32 @@ fn list_edits(
   wanted: PageQuery,
 ) -> Page<EditView> {
   database.read(request, state => {
-    if not state.sections.has((pharmacy, section)) { fail error.not_found() }
-    if not state.rights(caller.id, caller.role).sees_history(pharmacy) { fail error.forbidden() }
+    check_history_access(state, caller, pharmacy, section)
 
     rows = state.history.all().under((pharmacy, section))
     paging.reply(rows.page(wanted.from, wanted.limit, ((_, _, revision), saved) => {
       sections.Edit { language, base, text, change } = saved.content
       EditView { revision, language, base, text, change, author: saved.author, at: saved.at }
+    }))
+  })
+}
+
+data ReconciliationView is Json { facts: List<Int>, after: Int, author: Text, at: Moment }
+
+fn list_reconciliations(
+  caller: SignedIn<Text>,
+  request: Request,
+  pharmacy: Str,
+  section: SectionName,
+  wanted: PageQuery,
+) -> Page<ReconciliationView> {
+  database.read(request, state => {
+    check_history_access(state, caller, pharmacy, section)
+
+    rows = state.reconciliations.all().under((pharmacy, section))
+    paging.reply(rows.page(wanted.from, wanted.limit, (_, saved) => {
+      SavedReconciliation { facts, after, author, at } = saved
+      ReconciliationView { facts, after, author, at }
     }))
   })
 }

@@ -44,6 +44,10 @@ pub fn Directory.section(self, name: Str = "access") -> Text {
 
 pub fn Directory.edits(self, name: Str = "access") -> Text { "{@section(name)}/edits" }
 
+pub fn Directory.reconciliations(self, name: Str = "access") -> Text {
+  "{@section(name)}/reconciliations"
+}
+
 // Has the staff make these edits.
 pub fn Directory.make(self, forms: [Text], name: Str = "access") {
   for form in forms { expect @staff.post(@edits(name), form).status() == 201 }
