@@ -19,11 +19,11 @@ with scenarios
 // drop nothing for 6 or 7.
 const old_data = embed "../test/old-data/"
 
-// Runs the scene with that folder, before any server has started on it.
-fn with_old_data(scene: fn()) {
+// Runs the scene with such a folder, before any server has started on it.
+fn with_data(files: [(Str, [u8])], scene: fn()) {
   // A real password hash doesn't match in a scene, so this adds another admin.
   settings: List<Str> = ["DATA=.", "ADMIN_NAME=deputy", "ADMIN_PASSWORD=deputy password"]
-  scenarios.run(main.main, autostart: false, settings: settings, files: old_data, scene)
+  scenarios.run(main.main, autostart: false, settings: settings, files: files, scene)
 }
 
 fn old_directory() -> Directory {
@@ -33,7 +33,7 @@ fn old_directory() -> Directory {
 }
 
 test "whatever fails at the first start, an old section's work is right" {
-  with_old_data(() => {
+  with_data(old_data, () => {
     simulate(() => start([]))
     expect becomes_true(1m, () => anonymous().get("/healthz").end is :status(200))
     start([])  // A fault may have kept the admin from being added, which only logs a warning.
@@ -43,13 +43,14 @@ test "whatever fails at the first start, an old section's work is right" {
 }
 
 test "an old section keeps its conflicts and its history, and takes new edits" {
-  with_old_data(() => {
+  with_data(old_data, () => {
     start([])
     chur = old_directory()
     shown = chur.staff.get(chur.section())
     expect shown.json_at("facts.1.conflicts_with") == "[]"
     expect shown.json_at("facts.2.conflicts_with") == "[5]"
     expect chur.staff.get(chur.edits()).int_at("items.size") == 7
+    expect chur.staff.get(chur.reconciliations()).json_at("items") == "[]"
 
     again = chur.staff.post(chur.edits(), fact("fr", 7, "22:00", replaces: [3]))
     expect again.text_at("error") == "not_standing"
@@ -63,7 +64,34 @@ test "an old section keeps its conflicts and its history, and takes new edits" {
   })
 }
 
-// The first release wrote this folder too. It has two pharmacies with 30 sections each, of up to
+// The second release wrote this folder. It has one section, in which:
+//   1. German states a fact, 2. Italian translates it, and 3. Italian replaces it.
+//   4. German adds a fact, and 5. so does French.
+// Facts 3 and 4 were then reconciled.
+const second_release_data = embed "../test/second-release/"
+
+test "a conflict that was reconciled off the record stays settled, and isn't listed" {
+  with_data(second_release_data, () => {
+    start([])
+    chur = old_directory()
+    shown = anonymous().get(chur.section())
+    expect shown.json_at("facts.1.conflicts_with") == "[]"
+    expect shown.json_at("facts.2.conflicts_with") == "[3,4]"
+    expect chur.staff.get(chur.reconciliations()).json_at("items") == "[]"
+
+    expect chur.staff.post(chur.edits(), translation("de", 4, 3, [3])).json_at("dropped") == "[1]"
+    again = chur.staff.post(chur.reconciliations(), `{"facts":[3,4]}`)
+    expect again.text_at("error") == "no_conflict"
+    expect chur.staff.post(chur.reconciliations(), `{"facts":[3,5]}`).status() == 204
+
+    kill()
+    start([])
+    listed = chur.staff.get(chur.reconciliations())
+    expect listed.int_at("items.size") == 1 and listed.json_at("items.0.facts") == "[3,5]"
+  })
+}
+
+// The first release wrote this folder. It has two pharmacies with 30 sections each, of up to
 // 2 KB. In each, Italian states one to five facts, and German then replaces them all.
 const many_old_sections = embed "../test/many-old-sections/"
 
