@@ -81,37 +81,36 @@ fn explains_statements(made: Edit?, was: Section, now: Section) -> Bool {
 
 // `reconciled` has the facts of the reconciliation that was recorded, or is empty if none was.
 pub fn explains_conflicts(reconciled: [Int], was: Section, now: Section) -> Bool {
-  // While both of its facts stand, a conflict ends just if the record names them both.
-  claim if result {
-    every earlier: Int {
-      every later: Int {
-        if was.in_conflict(earlier, later) and now.facts.has(earlier) and now.facts.has(later) {
-          now.in_conflict(earlier, later) == not (reconciled.has(earlier) and reconciled.has(later))
-        }
-      }
-    }
-  }
+  claim result == now.has_conflicts_after(was, reconciled)
 
+  kept = was.facts.keys().filter(number => now.facts.has(number))
   now.facts.all((later, fact) => {
-    old_fact = was.facts.get(later) else return has_all_conflicts(fact, was, now)
-    if reconciled.has(later) {
-      fact.unaware_of == old_fact.unaware_of.filter(earlier => not reconciled.has(earlier))
-    } else {
-      fact.unaware_of == old_fact.unaware_of
-    }
+    // A new fact is checked too, or a conflict could be cleared in the change that starts it.
+    old_fact = was.facts.get(later) else return kept.all(earlier => {
+      fact.unaware_of.has(earlier) == (credit(was, fact.origin, earlier) is none)
+    })
+
+    is_named = reconciled.has(later)
+
+    // This is for speed.
+    if not is_named and fact.unaware_of == old_fact.unaware_of { return true }
+    kept.all(earlier => {
+      fact.unaware_of.has(earlier)
+        == (old_fact.unaware_of.has(earlier) and not (is_named and reconciled.has(earlier)))
+    })
   })
 }
 
-// Otherwise a conflict could be cleared in the very change that starts it.
-fn has_all_conflicts(added: Fact, was: Section, now: Section) -> Bool {
-  was.facts.all((earlier, _) => {
-    not now.facts.has(earlier)
-      or added.unaware_of.has(earlier) == (credit(was, added.origin, earlier) is none)
-  })
-}
-
-// Whether these facts all stood, and a conflict among them has ended.
+// Whether these facts all stand, and a conflict among them has ended.
 pub fn were_reconciled(facts: [Int], was: Section, now: Section) -> Bool {
+  claim result
+    == (facts.all(number => was.facts.has(number) and now.facts.has(number))
+      and any later in facts {
+        any earlier in facts {
+          was.in_conflict(earlier, later) and not now.in_conflict(earlier, later)
+        }
+      })
+
   facts.all(number => was.facts.has(number) and now.facts.has(number)) and facts.any(later => {
     was.facts[later].unaware_of.any(earlier => {
       facts.has(earlier) and not now.facts[later].unaware_of.has(earlier)

@@ -82,8 +82,9 @@ data Outcome is Json {
   dropped: List<Int>,
 }
 
-// Makes the edit and returns what its author is told, or fails with a Refusal.
-fn apply_and_report(edit section: Section, new: Edit) -> Outcome {
+// Makes the edit and returns what its author is told, or fails with a Refusal. It's inline so
+// that the store's proofs can see the edit.
+inline fn apply_and_report(edit section: Section, new: Edit) -> Outcome {
   claim if succeeds {
     every number: Int {
       result.dropped.has(number)

@@ -175,6 +175,24 @@ pub spec fn Section.in_conflict(self, earlier: Int, later: Int) -> Bool {
   @facts.has(earlier) and @facts.get(later) is some(fact) and fact.unaware_of.has(earlier)
 }
 
+// Among the facts that still stand, the conflicts are the old ones that weren't reconciled, and
+// those of a new fact with what its version lacked.
+pub spec fn Section.has_conflicts_after(self, was: Section, reconciled: [Int]) -> Bool {
+  every earlier: Int {
+    every later: Int {
+      if was.facts.has(earlier) and @facts.has(earlier) and @facts.get(later) is some(fact) {
+        @in_conflict(earlier, later)
+          == if was.facts.has(later) {
+            was.in_conflict(earlier, later)
+              and not (reconciled.has(earlier) and reconciled.has(later))
+          } else {
+            was.lacks(fact.origin, earlier)
+          }
+      }
+    }
+  }
+}
+
 // Returns the earlier facts that this one is in conflict with.
 pub fn Section.conflicts_of(self, later: Int) -> List<Int> {
   require @facts.has(later)
@@ -210,6 +228,8 @@ pub fn Section.reconcile(edit self, compatible: [Int]) {
       }
     }
   }
+
+  claim if succeeds { @has_conflicts_after(old self, compatible) }
 
   // That does nobody's translation for them, and makes no work either.
   claim every language: Language {
@@ -326,6 +346,9 @@ pub fn Section.apply(edit self, new: Edit) {
       }
     }
   }
+
+  // Whatever its kind, an edit ends a conflict only by replacing one of its facts.
+  claim if succeeds { @has_conflicts_after(old self, []) }
 
   // Any text's wording can be fixed, and that changes nothing about what any version lacks.
   claim if new.change is :wording { identical(@facts, old @facts) }
