@@ -7,7 +7,7 @@ import web
 
 data Joined is Json { token: Text }
 data Row is Json { id: Text }
-data Outcome is Json { revision: Int }
+data Outcome is Json { revision: Int, dropped: List<Int> }
 
 const most_facts = 200
 const languages: List<Text> = ["de", "fr", "it", "rm"]
@@ -76,6 +76,38 @@ fn fork_section(api: web.Client, pharmacy: Str) {
   }
 }
 
+// Settles all of the full section's conflicts at once.
+fn check_largest_reconciliation(api: web.Client, pharmacy: Str) {
+  form = json.object().put("facts", List.filled_by(most_facts, at => most_facts - at)).finish()
+  _ = api.request("/pharmacies/{pharmacy}/sections/services/reconciliations", web.Request {
+    method: "POST",
+    body: :json(form),
+  })
+
+  listed = json.parse(api.get("/pharmacies/{pharmacy}/sections/services/reconciliations").body)
+  facts = listed.at("items").item(0).at("facts").decode<List<Int>>()
+  check(facts == List.filled_by(most_facts, at => at + 1), "every fact should be on record")
+}
+
+// German replaces all of the forks with one fact. Italian adds one of its own, which makes it a
+// source, and then takes in the correction.
+fn check_longest_warnings(api: web.Client, pharmacy: Str, cursor: Str) {
+  shown = json.parse(api.get("/pharmacies/{pharmacy}/sections/times").body)
+  forks = shown.at("versions").at("it").at("lacks").decode<List<Int>>()
+  german =
+    send(api, pharmacy, "de", shown.at("versions").at("de").at("revision").int(), fact(forks))
+  italian = send(api, pharmacy, "it", most_facts, fact([]))
+
+  work = json.parse(api.get("/work?from={cursor}").body)
+  outdated = work.at("items").item(0).at("tasks").item(0).at("source").at("outdated")
+  stated = List.filled_by(most_facts, at => at + 1)
+  check(outdated.decode<List<Int>>() == stated, "Italian's old facts should all be outdated")
+
+  form = fact([german]).put("language", "it").put("base", italian).put("text", "text").finish()
+  outcome = api.post_json<Outcome>("/pharmacies/{pharmacy}/sections/times/edits", form)
+  check(outcome.dropped == stated, "one edit should drop them all")
+}
+
 fn main() {
   url = settings.url("URL") else panic("URL isn't set")
   var api = web.Client { site: web.site(url) }, server = start()
@@ -113,6 +145,9 @@ fn main() {
   conflicts = json.parse(api.get("/conflicts").body)
   last = conflicts.at("items").item(0).at("facts").item(most_facts - 1)
   check(last.at("conflicts_with").items().count() == 150, "the last fact should have 150 conflicts")
+
+  check_largest_reconciliation(api, pharmacy)
+  check_longest_warnings(api, pharmacy, work.at("next").text())
 
   check(exec.stop(server, :term, 10s) is :exited(0), "the server didn't stop cleanly")
 }
