@@ -7,7 +7,7 @@ None.
 1. Translating a change never sends it back as work for its original language, and makes no new work for any other.
 2. A version is current only when it includes every standing fact.
 3. A wording fix never makes another language stale, and never makes a stale one current.
-4. A version is credited with a fact only if the fact was written there, or was translated from a text that included it.
+4. A version includes a fact only if it was written there, or came from the original through translations of which none has been withdrawn for that fact. Each of those was made from a text that included it.
 5. Independent changes to a section never go unnoticed. Nobody overwrites a text that they haven't seen, and a fact that's written without another stays in conflict with it until staff settle that.
 6. A translator sees all of their outstanding work, and is only sent to a source that they can read.
 7. Only a pharmacy's own staff and the admins change its facts, and an accepted edit is never lost or rewritten.
@@ -15,11 +15,15 @@ None.
 9. Nobody is told to drop a fact that their version has already had corrected.
 10. A current version states no replaced fact.
 11. A translator edits only the languages that they write, unless they're also that pharmacy's staff.
-12. A text, a fact or a credit changes only by an edit that's in the history.
+12. A text or a fact changes, and a version gains a fact, only by an edit that's in the history.
 13. Nobody is handed a source that states a replaced fact, or has a fact dropped by their own edit, without being told which.
 14. A conflict ends only by a replacement or a reconciliation that's on record, with its true author and time.
 15. Each accepted reconciliation is on record once, and is never changed or lost. A refused one isn't on record.
 16. A directory that has an admin always keeps one.
+17. A withdrawal takes its facts from its version, and from each that last took them from there, directly or through further translations. It takes away nothing else, and never makes a fact work for its original language.
+18. A version loses a standing fact only by a withdrawal that's on record, once, with its true author and time. That record is never changed or lost.
+19. Only a pharmacy's staff, the admins, and translators who read or write the language withdraw a translation. The public never sees a withdrawal's reason or author.
+20. Nobody is handed a source that has lost a standing fact by a withdrawal without being told which.
 
 ## Other rules that a user would notice
 - A fact stands until a later fact names it as replaced. Taking a fact back is itself a new fact, since the texts that state it have to change.
@@ -29,13 +33,16 @@ None.
 - A replaced fact can't be translated any more, even by someone who had already begun.
 - Staff may replace a fact that no longer stands only if their own version still states it, and otherwise get `not_standing`. The corrections are then in conflict.
 - Staff may replace a standing fact that their own version lacks, as when they settle a conflict. The reply's `dropped` says what has to go from their text, and the version doesn't wait for that to count as current.
+- A withdrawal isn't an edit, so it has no revision and isn't in the list of edits. It changes no text, no conflict and nothing that a version still states, and can't be undone.
+- A withdrawn fact is lacking like any other, until a new translation brings it back to that one version. No revision that lost it can be its source again.
+- A withdrawal whose facts are wrong in several ways gets `not_standing` before `not_translated`, whatever their order.
 - Translating both sides of a conflict into one text doesn't settle it.
 - A conflict is listed once, at the later of its two facts. A reconciliation isn't an edit, so it has no revision and isn't in the list of edits. It can't be undone.
 - An edit may leave the text as it was, as when it already says what a fact does.
 - A stale text stays public, marked as not current. An entry that has no sections counts as current.
 - A translator works for every pharmacy. Writing a language doesn't count as reading it.
-- Pharmacies and sections are never deleted or retired, so a closure is stated as a fact. The edits and reconciliations of a member who leaves stay, under their id.
+- Pharmacies and sections are never deleted or retired, so a closure is stated as a fact. The edits, reconciliations and withdrawals of a member who leaves stay, under their id.
 - Ten minutes after logging in, deleting an account takes its password. That's checked before whether they're the last admin.
 - Someone who may not make an edit gets 403, whether or not it fits the section. A malformed one gets 400 first, and an unknown pharmacy 404.
-- A text has up to 10,000 characters, and a summary, a name or an address up to 500. None may be blank, or have only invisible characters, though one that was saved that way stays. A section's name has 1 to 64 of `a-z`, `0-9` and `-`.
+- A text has up to 10,000 characters, and a summary, a reason, a name or an address up to 500. None may be blank, or have only invisible characters, though one that was saved that way stays. A section's name has 1 to 64 of `a-z`, `0-9` and `-`.
 - A pharmacy has up to 50 sections, a section up to 200 standing facts, and a member up to 2,000 pharmacies. A full section still takes a fact that replaces a standing one.
