@@ -176,6 +176,7 @@ fn to_error(refusal: Refusal) -> error.Error {
     :already_included => "This version already includes one of those facts."
     :not_in_source => "That revision of the source doesn't include all of those facts."
     :no_conflict => "There's no conflict among those facts."
+    :not_translated => "This version lacks one of those facts, or is its original language."
   }
 
   error.conflict(message, code: "{refusal}")

@@ -10,7 +10,7 @@ import ./languages { Language, PerLanguage, per_language }
 import ./statements { Statements }
 import ./texts { Line, Prose }
 
-part consistency, history
+part consistency, history, reopening
 
 pub const max_standing_facts = 200
 
@@ -35,12 +35,14 @@ pub type Refusal =
   | already_included
   | not_in_source
   | no_conflict
+  | not_translated
 
 pub data Version { revision: Int, text: Prose }
 
-// Whether a version includes a fact. `since` is its first revision that did, and `hops` is how many
-// translations the fact went through to get there.
-pub type Coverage = included(since: Int, hops: Int) | lacking
+// Whether a version includes a fact. `since` is the revision that last took it in, and `hops` is
+// how many translations it went through to get there. A version lacks a withdrawn fact too, though
+// its text still states it.
+pub type Coverage = included(since: Int, hops: Int) | lacking | withdrawn(withdrawal: Int)
 
 // `unaware_of` has the earlier facts that the author's version lacked, less those that staff have
 // since found compatible. Each is a conflict for as long as it stands.
@@ -84,7 +86,8 @@ fn Fact.was_in(self, language: Language, revision: Int) -> Bool {
   @coverage.at(language) is :included(since, _) and since <= revision
 }
 
-// `facts` has the standing facts by number, oldest first.
+// `facts` has the standing facts by number, oldest first. Withdrawals are numbered from 1 too,
+// apart from the edits.
 pub type Section {
   pub readonly last_edit: Int = 0,
   pub readonly versions: PerLanguage<Version?> = PerLanguage {
@@ -95,6 +98,7 @@ pub type Section {
   },
   pub readonly facts: Map<Int, Fact> = Map(),
   pub readonly statements: Statements = Statements(),
+  pub readonly last_withdrawal: Int = 0,
 }
   claim every number, _ in @facts { number <= @last_edit }
   // A fact is never work for the language that it was written in.
@@ -127,7 +131,7 @@ pub fn Section.revision(self, language: Language) -> Int { @versions.at(language
 
 pub fn Section.text_in(self, language: Language) -> Text? { @versions.at(language)?.text }
 
-// The first revision of a version that included this standing fact, if any has.
+// The revision from which a version has included this standing fact, if it does.
 pub spec fn credited_since(facts: Map<Int, Fact>, language: Language, number: Int) -> Int? {
   fact = try facts.get(number)
   if fact.coverage.at(language) is :included(since, _) { since } else { none }
