@@ -38,13 +38,13 @@ fn Place.task(self, language: Language, reads: [Language]) -> Task? {
     fact: number,
     origin: @model.revisions[number - 1].language,
     outdated: @model.outdated(language, number),
-    included_in: Language.all.filter(other => @model.known(other).has(number)),
+    included_in: Language.all.filter(other => @model.includes(other, number)),
   })
 
   source = @model.best_source(language, reads).map(best => Source {
     language: best,
     revision: @model.revision(best),
-    facts: lacking.filter(number => @model.known(best).has(number)),
+    facts: lacking.filter(number => @model.includes(best, number)),
     outdated: @model.still_stated(best).filter(number => not @model.standing().has(number)),
   })
 

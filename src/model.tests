@@ -2,23 +2,65 @@
 // set of facts that it has taken in, and works everything else out from that history.
 import ./edits { make }
 import ./languages { Language, per_language }
-import ./sections { NewFact, Section, Translation }
+import ./sections { NewFact, Reopened, Section, Translation, Withdrawal }
 import ./sources
 
-// `known` has each fact that the text has ever taken in, and how many translations that took.
+// `known` has each fact that the text has ever taken in, with the translations that it last came
+// through, by their revisions. `lacked` is what a new fact's version lacked at the time, and
+// `source` is the language that a translation was made from.
 pub data Revision {
   language: Language,
-  known: Map<Int, Int>,
+  known: Map<Int, List<Int>>,
   is_fact: Bool = false,
   replaces: List<Int> = [],
+  lacked: List<Int> = [],
+  source: Language? = none,
 }
 
-// Revision n is at index n - 1.
-pub data Model { revisions: List<Revision> = [], compatible: List<List<Int>> = [] }
+// The translation with this revision was withdrawn for one fact.
+pub data Withdrawn { revision: Int, fact: Int, language: Language, reason: Text }
 
-pub fn Model.known(self, language: Language) -> Map<Int, Int> {
+// Revision n is at index n - 1.
+pub data Model {
+  revisions: List<Revision> = [],
+  compatible: List<List<Int>> = [],
+  withdrawn: List<Withdrawn> = [],
+}
+
+fn Model.known(self, language: Language) -> Map<Int, List<Int>> {
   latest = @revisions.last_where(revision => revision.language == language) else return Map()
   latest.known
+}
+
+// The withdrawal that took a fact from a text, which is the first to hit one of its translations.
+fn Model.taken_by(self, known: Map<Int, List<Int>>, fact: Int) -> Withdrawn? {
+  path = try known.get(fact)
+  @withdrawn.first_where(withdrawn => withdrawn.fact == fact and path.has(withdrawn.revision))
+}
+
+fn Model.is_sound(self, known: Map<Int, List<Int>>, fact: Int) -> Bool {
+  known.has(fact) and @taken_by(known, fact) is none
+}
+
+pub fn Model.includes(self, language: Language, fact: Int) -> Bool {
+  @is_sound(@known(language), fact)
+}
+
+pub fn Model.withdrawal(self, language: Language, fact: Int) -> Withdrawn? {
+  @taken_by(@known(language), fact)
+}
+
+pub fn Model.withdrawn_from(self, language: Language) -> List<Int> {
+  @standing().filter(fact => @withdrawal(language, fact) is not none)
+}
+
+fn Model.hops(self, language: Language, fact: Int) -> Int? {
+  if @includes(language, fact) { @known(language)[fact].size } else { none }
+}
+
+// The standing facts that a version has by a translation.
+pub fn Model.translated(self, language: Language) -> List<Int> {
+  @standing().filter(fact => @hops(language, fact) is some(hops) and hops > 0)
 }
 
 pub fn Model.standing(self) -> List<Int> {
@@ -28,13 +70,13 @@ pub fn Model.standing(self) -> List<Int> {
 }
 
 pub fn Model.lacking(self, language: Language) -> List<Int> {
-  @standing().filter(fact => not @known(language).has(fact))
+  @standing().filter(fact => not @includes(language, fact))
 }
 
 pub fn Model.conflicts_of(self, later: Int) -> List<Int> {
   @standing().filter(earlier => {
     earlier < later
-      and not @revisions[later - 1].known.has(earlier)
+      and @revisions[later - 1].lacked.has(earlier)
       and not @compatible.any(facts => facts.has(earlier) and facts.has(later))
   })
 }
@@ -64,7 +106,7 @@ pub fn Model.outdated(self, language: Language, standing: Int) -> List<Int> {
 pub fn Model.best_source(self, target: Language, reads: [Language]) -> Language? {
   var best: Language? = none, best_score = (0, 0, 0)
   for source in reads {
-    hops = @lacking(target).filter_map(fact => @known(source).get(fact))
+    hops = @lacking(target).filter_map(fact => @hops(source, fact))
     score = (Int(hops.size), -@lacking(source).size, -hops.sum())
     if score > best_score {
       best = source
@@ -82,17 +124,31 @@ pub fn Model.revision(self, language: Language) -> Int {
 
 pub fn Model.add_fact(edit self, language: Language, replaces: List<Int>) {
   var known = @known(language)
-  known[@revisions.size + 1] = 0
-  @revisions.push(Revision { language, known, is_fact: true, replaces })
+  known[@revisions.size + 1] = []
+  @revisions.push(Revision { language, known, is_fact: true, replaces, lacked: @lacking(language) })
 }
 
 pub fn Model.add_translation(edit self, language: Language, source_revision: Int, facts: [Int]) {
   var known = @known(language)
+  source = @revisions[source_revision - 1]
+  for fact in facts { known[fact] = source.known[fact] + [@revisions.size + 1] }
+  @revisions.push(Revision { language, known, source: source.language })
+}
+
+// Returns what each version lacks now and didn't before.
+pub fn Model.withdraw(edit self, language: Language, facts: [Int], reason: Str) -> List<Reopened> {
+  lacked = per_language(version => @lacking(version))
   for fact in facts {
-    known[fact] = @revisions[source_revision - 1].known[fact] + 1
+    revision = @known(language)[fact].last() else panic("it was translated")
+    @withdrawn.push(Withdrawn { revision, fact, language, reason })
   }
 
-  @revisions.push(Revision { language, known })
+  Language.all
+    .map(version => Reopened {
+      language: version,
+      facts: @lacking(version).filter(fact => not lacked.at(version).has(fact)),
+    })
+    .filter(reopened => not reopened.facts.is_empty())
 }
 
 type Pick = Int where 0 <= it <= 5
@@ -105,6 +161,7 @@ type Step =
   | translate(Language, source: Pick, facts: Picks)
   | catch_up(Language, source: Language)
   | reconcile(Pick, Picks)
+  | withdraw(Language, facts: Picks)
 
 fn Model.picked(self, picks: [Pick]) -> List<Int> {
   facts = List.filled_by(@revisions.size, at => at + 1).filter(n => @revisions[n - 1].is_fact)
@@ -132,7 +189,7 @@ fn take_step(edit section: Section, edit model: Model, step: Step) {
       )
     }
     :catch_up(language, source) => {
-      facts = model.lacking(language).filter(fact => model.known(source).has(fact))
+      facts = model.lacking(language).filter(fact => model.includes(source, fact))
       translate(edit section, edit model, language, section.revision(source), facts)
     }
     :reconcile(first, others) => {
@@ -146,6 +203,22 @@ fn take_step(edit section: Section, edit model: Model, step: Step) {
         expect section.reconcile(facts) fails _
       }
     }
+    :withdraw(language, picks) => withdraw(edit section, edit model, language, model.picked(picks))
+  }
+}
+
+fn withdraw(edit section: Section, edit model: Model, language: Language, named: [Int]) {
+  var sources = Map<Int, Language>()
+  for at, revision in model.revisions {
+    if revision.source is some(source) { sources[at + 1] = source }
+  }
+
+  facts = Set.of(named).keys().sorted()
+  new = Withdrawal { language, base: model.revision(language), facts, reason: "wrong" }
+  if not facts.is_empty() and facts.all(fact => model.translated(language).has(fact)) {
+    expect section.withdraw(new, sources) == model.withdraw(language, facts, "wrong")
+  } else {
+    expect section.withdraw(new, sources) fails _
   }
 }
 
@@ -165,7 +238,7 @@ fn translate(
 ) {
   source = model.revisions.get(source_revision - 1) else return
   is_valid = not facts.is_empty()
-    and facts.all(fact => source.known.has(fact) and model.lacking(language).has(fact))
+    and facts.all(fact => model.is_sound(source.known, fact) and model.lacking(language).has(fact))
   translation = Translation { source: source.language, source_revision, facts }
   expect accepts(edit section, language, :translation(translation)) == is_valid
   if is_valid { model.add_translation(language, source_revision, facts) }
@@ -182,24 +255,67 @@ test "a section agrees with its whole history" (steps: Steps, reads: [Language; 
   var section = Section(), model = Model {}
   for step in steps {
     take_step(edit section, edit model, step)
+    expect_agreement(section, model, reads)
+  }
+}
 
-    standing = model.standing()
-    expect section.facts.keys() == standing
-    expect section.is_disputed() == standing.any(fact => not model.conflicts_of(fact).is_empty())
+fn expect_agreement(section: Section, model: Model, reads: [Language]) {
+  standing = model.standing()
+  expect section.facts.keys() == standing
+  expect section.is_disputed() == standing.any(fact => not model.conflicts_of(fact).is_empty())
+  for fact in standing {
+    expect section.conflicts_of(fact) == model.conflicts_of(fact)
+  }
+
+  for language in Language.all {
+    lacking = model.lacking(language)
+    expect section.lacking(language) == lacking
+    expect section.withdrawn_from(language) == model.withdrawn_from(language)
+    expect section.is_current(language) == (lacking.is_empty() and not standing.is_empty())
+    expect sources.best_source(section, language, reads) == model.best_source(language, reads)
     for fact in standing {
-      expect section.conflicts_of(fact) == model.conflicts_of(fact)
+      expect section.facts[fact].hops_to(language) == model.hops(language, fact)
+      expect section.statements.outdated(language, fact) == model.outdated(language, fact)
+    }
+  }
+}
+
+// Few of those steps withdraw a long chain, or one that was redone. These start from two facts that
+// have been through every language, and mostly withdraw them and translate them again.
+type Rework = withdraw(Language, Picks) | redo(Language, source: Language, Pick) | other(Step)
+type Reworks = List<Rework> where it.size <= 30
+
+test "however translations are withdrawn and redone, a section agrees with its whole history" (
+  steps: Reworks,
+  reads: [Language; 3],
+) {
+  var section = Section(), model = Model {}
+  for order in [[Language.de, :fr, :it, :rm], [Language.rm, :fr, :de, :it]] {
+    state(edit section, edit model, order[0], [])
+    for language in order[1..] {
+      translate(edit section, edit model, language, section.last_edit, model.picked([0]))
+    }
+  }
+
+  for step in steps {
+    match step {
+      :withdraw(language, picks) => {
+        facts = picks.filter_map(pick => pick_from(model.translated(language), pick))
+        withdraw(edit section, edit model, language, facts)
+      }
+      :redo(language, source, pick) => if pick_from(model.lacking(language), pick) is some(fact) {
+        // Every revision is tried as the source, and then the chosen one is used.
+        for revision in 1..=section.last_edit {
+          var tried = copy section, expected = copy model
+          translate(edit tried, edit expected, language, revision, [fact])
+        }
+
+        translate(edit section, edit model, language, model.revision(source), [fact])
+      }
+      :other(other) => take_step(edit section, edit model, other)
     }
 
-    for language in Language.all {
-      lacking = model.lacking(language)
-      expect section.lacking(language) == lacking
-      expect section.is_current(language) == (lacking.is_empty() and not standing.is_empty())
-      expect sources.best_source(section, language, reads) == model.best_source(language, reads)
-      for fact in standing {
-        expect section.facts[fact].hops_to(language) == model.known(language).get(fact)
-        expect section.statements.outdated(language, fact) == model.outdated(language, fact)
-      }
-    }
+    expect_agreement(section, model, reads)
   }
 }
 
