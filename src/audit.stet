@@ -1,13 +1,16 @@
 // Whether what's on record accounts for what changed in a section. The store's rules ask this of
-// every change, so it shares no logic with the code that makes edits and reconciliations.
+// every change, so it shares no logic with the code that makes edits, reconciliations and
+// withdrawals.
 import ./languages { Language }
-import ./sections { Edit, Fact, Section, Version }
+import ./sections { Edit, Fact, Reopened, Section, Sources, Version, Withdrawal }
 
-// `made` is none if no edit was recorded. This leaves conflicts to `explains_conflicts`.
-pub fn explains(made: Edit?, was: Section, now: Section) -> Bool {
+// `made` is none if no edit was recorded, and `reopened` is empty if no withdrawal was. This leaves
+// conflicts to `explains_conflicts`.
+pub fn explains(made: Edit?, reopened: [Reopened], was: Section, now: Section) -> Bool {
   explains_texts(made, was, now)
     and explains_facts(made, was, now)
-    and explains_credits(made, was, now)
+    and explains_credits(made, reopened, was, now)
+    and explains_withdrawn(reopened, was, now)
     and explains_statements(made, was, now)
 }
 
@@ -47,15 +50,33 @@ fn explains_facts(made: Edit?, was: Section, now: Section) -> Bool {
   keeps_the_rest and adds_no_other and adds_the_new_one
 }
 
-fn explains_credits(made: Edit?, was: Section, now: Section) -> Bool {
-  claim if made is some(new) { result == now.has_credits_after(was, new) }
+fn explains_credits(made: Edit?, reopened: [Reopened], was: Section, now: Section) -> Bool {
+  claim if made is some(new) and reopened.is_empty() { result == now.has_credits_after(was, new) }
 
   now.facts.all((number, _) => Language.all.all(language => {
+    if lists(reopened, language, number) { return credit(now, language, number) is none }
+
     is_declared =
       made is some(new) and new.language == language and declares(new, now.last_edit, number)
     credit(now, language, number)
       == if is_declared { some(now.last_edit) } else { credit(was, language, number) }
   }))
+}
+
+// A fact counts as withdrawn from a version, under that withdrawal's number, until it's credited
+// again.
+fn explains_withdrawn(reopened: [Reopened], was: Section, now: Section) -> Bool {
+  now.facts.all((number, fact) => Language.all.all(language => {
+    coverage = fact.coverage.at(language)
+    if lists(reopened, language, number) { return coverage == :withdrawn(now.last_withdrawal) }
+    if coverage is :included(_, _) { return true }
+    earlier = was.facts.get(number) else return coverage is :lacking
+    coverage == earlier.coverage.at(language)
+  }))
+}
+
+fn lists(reopened: [Reopened], language: Language, number: Int) -> Bool {
+  reopened.any(version => version.language == language and version.facts.has(number))
 }
 
 // The revision from which a version is credited with a fact.
@@ -116,4 +137,29 @@ pub fn were_reconciled(facts: [Int], was: Section, now: Section) -> Bool {
       facts.has(earlier) and not now.facts[later].unaware_of.has(earlier)
     })
   })
+}
+
+// Whether a withdrawal fits the section, and `reopened` has just what it takes away: its facts,
+// from its own version and from each that took them from one that's reopened.
+pub fn reopens_just_the_copies(
+  made: Withdrawal,
+  reopened: [Reopened],
+  sources: Sources,
+  was: Section,
+) -> Bool {
+  fits = made.base == (was.versions.at(made.language)?.revision else 0)
+    and not made.facts.is_empty()
+    and made.facts.all(number => source(was, sources, made.language, number) is not none)
+
+  names_no_other = reopened.all(version => version.facts.all(number => made.facts.has(number)))
+  fits and names_no_other and made.facts.all(number => Language.all.all(language => {
+    is_copy = source(was, sources, language, number) is some(from) and lists(reopened, from, number)
+    lists(reopened, language, number) == (language == made.language or is_copy)
+  }))
+}
+
+// The language that a version has a fact from, if it has it by a translation.
+fn source(section: Section, sources: Sources, language: Language, number: Int) -> Language? {
+  since = try credit(section, language, number)
+  if section.facts[number].origin == language { none } else { sources.get(since) }
 }

@@ -38,8 +38,15 @@ pub fn Section.withdrawn_from(self, language: Language) -> List<Int> {
   @facts.keys().filter(number => @facts[number].withdrawal_from(language) is not none)
 }
 
+// Returns the translations by which the versions have these facts.
+pub fn Section.translations_of(self, facts: [Int]) -> List<Int> {
+  facts.filter(number => @facts.has(number)).flat_map(number => {
+    Language.all.filter_map(language => @facts[number].translation_into(language))
+  })
+}
+
 // Makes the withdrawal, whose number is then `last_withdrawal`, or fails with a Refusal. `sources`
-// needs each translation by which some version has one of its facts.
+// has to cover the translations of its facts.
 pub fn Section.withdraw(edit self, new: Withdrawal, sources: Sources) -> List<Reopened> {
   if new.base != @revision(new.language) { fail Refusal.stale_base }
   if new.facts.is_empty() { fail Refusal.no_facts }

@@ -3,7 +3,7 @@ import server/saved_state { Tx }
 import server/store
 import ./access { Assignment, Rights }
 import ./audit
-import ./sections { Edit, Section, edit_at }
+import ./sections { Edit, Reopened, Section, Sources, Withdrawal, edit_at }
 import ./texts { Line }
 
 // A pharmacy's name and address are the same in every language.
@@ -13,6 +13,15 @@ pub data SavedEdit { content: Edit, author: Text, at: Moment }
 
 // `facts` are in ascending order, and `after` was the section's latest revision at the time.
 pub data SavedReconciliation { facts: List<Int>, after: Int, author: Text, at: Moment }
+
+// Its facts are in ascending order, and `after` was the section's latest revision at the time.
+pub data SavedWithdrawal {
+  content: Withdrawal,
+  reopened: List<Reopened>,
+  after: Int,
+  author: Text,
+  at: Moment,
+}
 
 pub type State {
   pub pharmacies: store.Table<Text, Pharmacy> = store.Table(),
@@ -24,6 +33,8 @@ pub type State {
   pub history: store.Table<(Text, Text, Int), SavedEdit> = store.Table(),
   // By pharmacy, section name and place in that section's list, from 1. Earlier releases kept none.
   pub reconciliations: store.Table<(Text, Text, Int), SavedReconciliation> = store.Table(),
+  // By pharmacy, section name and the withdrawal's number.
+  pub withdrawals: store.Table<(Text, Text, Int), SavedWithdrawal> = store.Table(),
 }
 
 pub State is store.Tables
@@ -37,6 +48,19 @@ pub fn State.assignment(self, member: Str) -> Assignment {
 
 pub fn State.rights(self, member: Str, role: Int) -> Rights {
   Rights { is_admin: role >= access.admin_role, assignment: @assignment(member) }
+}
+
+// Finds where each version of a stored section last took these facts from. Every release has kept
+// that in the history, so older data needs no upgrade.
+pub fn State.sources(self, pharmacy: Str, name: Str, section: Section, facts: [Int]) -> Sources {
+  var sources = Sources()
+  for revision in section.translations_of(facts) {
+    change = @history.read((pharmacy, name, revision), saved => saved.content.change)
+    some(:translation(translation)) = change else panic("each credit's edit is in the history")
+    sources[revision] = translation.source
+  }
+
+  sources
 }
 
 // The library calls this as the member who was removed.
@@ -78,7 +102,7 @@ pub State is saved_state.Stored {
 
   fn rules(before: State, after: State, edit tx: Tx) {
     // A new table won't compile until it's listed here.
-    State { pharmacies, assignments, sections, history, reconciliations } = after
+    State { pharmacies, assignments, sections, history, reconciliations, withdrawals } = after
 
     is_admin = tx.role >= access.admin_role
     listed_by_admin = pharmacies.all_changes(before.pharmacies, (_, _, _) => is_admin)
@@ -156,11 +180,18 @@ pub State is saved_state.Stored {
       now = row else return false
       key = (pharmacy, name, now.last_edit)
       made = if before.history.has(key) { none } else { history.get(key)?.content }
-      was = old_row else return audit.explains(made, Section(), now)
-      audit.explains(made, was, now)
+      was = old_row else return audit.explains(made, [], Section(), now)
+      if now.last_withdrawal == was.last_withdrawal { return audit.explains(made, [], was, now) }
+
+      next = (pharmacy, name, now.last_withdrawal)
+      saved = withdrawals.get(next) else return false
+      made is none
+        and not before.withdrawals.has(next)
+        and audit.explains(none, saved.reopened, was, now)
     })
 
-    kept_is_explained = tx.keeps_rule("a section changes only by an edit on record", is_explained)
+    kept_is_explained =
+      tx.keeps_rule("a section changes only by an edit or a withdrawal on record", is_explained)
     proved require kept_is_explained
 
     is_settled = sections.all_changes(before.sections, ((pharmacy, name), old_row, row) => {
@@ -204,6 +235,45 @@ pub State is saved_state.Stored {
     is_final = reconciliations.all_old_rows(before.reconciliations, _ => false)
     kept_is_final = tx.keeps_rule("a reconciliation is never changed or lost", is_final)
     proved require kept_is_final
+
+    may_withdraw = withdrawals.all_changes(before.withdrawals, ((pharmacy, _, _), _, row) => {
+      saved = row else return true
+      Assignment { pharmacies: own, reads, writes } = before.assignment(tx.user_id)
+      is_admin
+        or own.has(pharmacy)
+        or writes.has(saved.content.language)
+        or (reads.has(saved.content.language) and not writes.is_empty())
+    })
+
+    kept_may_withdraw =
+      tx.keeps_rule("a translator withdraws only from a language that they know", may_withdraw)
+    proved require kept_may_withdraw
+
+    is_exact = withdrawals.all_changes(before.withdrawals, ((pharmacy, name, number), _, row) => {
+      saved = row else return true
+      was = before.sections.get((pharmacy, name)) else return false
+      now = sections.get((pharmacy, name)) else return false
+      sources = before.sources(pharmacy, name, was, saved.content.facts)
+      number == was.last_withdrawal + 1
+        and number == now.last_withdrawal
+        and saved.after == was.last_edit
+        and audit.reopens_just_the_copies(saved.content, saved.reopened, sources, was)
+    })
+
+    kept_is_exact = tx.keeps_rule("a withdrawal is recorded once, with just its copies", is_exact)
+    proved require kept_is_exact
+
+    is_attributed = withdrawals.all_changes(before.withdrawals, (_, _, row) => {
+      saved = row else return true
+      saved.author == tx.user_id and saved.at == tx.now
+    })
+
+    kept_is_attributed = tx.keeps_rule("a withdrawal has its true author and time", is_attributed)
+    proved require kept_is_attributed
+
+    is_lasting = withdrawals.all_old_rows(before.withdrawals, _ => false)
+    kept_is_lasting = tx.keeps_rule("a withdrawal is never changed or lost", is_lasting)
+    proved require kept_is_lasting
 
     within_limit = sections.all_changes(
       before.sections,

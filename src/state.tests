@@ -120,7 +120,9 @@ fn breaks(rule: Str, change: fn(edit State)) -> Bool {
   refusal("chief", change) is some(broken) and broken.contains(rule)
 }
 
-fn is_unexplained(change: fn(edit State)) -> Bool { breaks("only by an edit on record", change) }
+fn is_unexplained(change: fn(edit State)) -> Bool {
+  breaks("only by an edit or a withdrawal", change)
+}
 
 // Makes one edit, and records another in its place.
 fn misrecord(edit state: State, language: Language, made: Change, falsify: fn(edit Edit)) {
@@ -193,7 +195,7 @@ test "what a version states changes only with an edit" {
 
   swapped = other.sections.get(key) else panic("it was just made")
   broken = refusal_from(before, "chief", state => state.sections.put(key, swapped))
-  expect broken is some(rule) and rule.contains("only by an edit on record")
+  expect broken is some(rule) and rule.contains("only by an edit or a withdrawal")
 }
 
 // German states fact 1, French fact 2 and Italian fact 3, so each is in conflict with the others.
@@ -295,4 +297,119 @@ test "a reconciliation isn't recorded twice, rewritten, lost or undone" {
 
   unsettled = disputed_state().sections.get(key) else panic("it was just made")
   expect staff_break("a conflict ends only", before, state => state.sections.put(key, unsettled))
+}
+
+// German states facts 1 and 2, and French translates both (3). Italian takes 1 from French (4), and
+// 2 from German (5). Romansh takes 1 from Italian (6).
+fn copied_state() -> State {
+  var state = State {}
+  state.assignments.put("ann", Assignment { pharmacies: ["chur"] })
+  state.assignments.put("bo", Assignment { pharmacies: ["davos"], reads: [:fr] })
+  state.assignments.put("reader", Assignment { reads: [:fr], writes: [:de] })
+  state.assignments.put("writer", Assignment { writes: [:fr] })
+  state.assignments.put("tina", Assignment { reads: [:de], writes: [:it, :rm] })
+  for _ in 0..2 { add_edit(edit state, "ann", :de, news()) }
+  add_edit(edit state, "ann", :fr, carried(:de, 2, [1, 2]))
+  add_edit(edit state, "ann", :it, carried(:fr, 3, [1]))
+  add_edit(edit state, "ann", :it, carried(:de, 2, [2]))
+  add_edit(edit state, "ann", :rm, carried(:it, 5, [1]))
+  state
+}
+
+const true_sources: List<(Int, Language)> = [(3, :de), (4, :fr), (5, :de), (6, :it)]
+
+// Withdraws facts from French in the section alone, and returns the record that should go with
+// that.
+fn reopen(
+  edit state: State,
+  facts: List<Int>,
+  author: Str = "ann",
+  sources: List<(Int, Language)> = true_sources,
+) -> SavedWithdrawal {
+  var section = state.sections.get(key) else panic("it has been made")
+  content = Withdrawal { language: :fr, base: 3, facts, reason: "19 h" }
+  reopened = section.withdraw(content, Map.of_pairs(sources)) catch _ { panic("it's valid") }
+  state.sections.put(key, section)
+  SavedWithdrawal { content, reopened, after: 6, author, at: Moment.epoch() }
+}
+
+fn file(edit state: State, take saved: SavedWithdrawal, number: Int = 1) {
+  state.withdrawals.put(("chur", "access", number), saved)
+}
+
+test "only staff, admins, and translators who read or write a language withdraw from it" {
+  member = each("chief", "ann", "reader", "writer", "tina", "bo", "stranger", "")
+  broken = refusal_from(copied_state(), member, state => {
+    saved = reopen(edit state, [1, 2], member)
+    file(edit state, saved)
+  })
+
+  expect (broken is none) == ["chief", "ann", "reader", "writer"].has(member)
+}
+
+test "no version loses a fact without a record" {
+  expect staff_break("a withdrawal on record", copied_state(), state => {
+    _ = reopen(edit state, [1])
+  })
+}
+
+test "a withdrawal that misses a copy, or takes more than the copies, is refused" {
+  wrong = each((4, Language.de), (5, Language.fr), (6, Language.de))
+  expect staff_break("just its copies", copied_state(), state => {
+    saved = reopen(edit state, [1, 2], sources: true_sources + [wrong])
+    file(edit state, saved)
+  })
+}
+
+test "a withdrawal's record is true" {
+  var other = copied_state()
+  honest = reopen(edit other, [1])
+  content = honest.content
+  (rule, saved, number) = each(
+    ("true author and time", SavedWithdrawal { ..honest, author: "chief" }, 1),
+    ("true author and time", SavedWithdrawal { ..honest, at: honest.at + 1h }, 1),
+    ("recorded once", SavedWithdrawal { ..honest, after: 5 }, 1),
+    ("recorded once", SavedWithdrawal { ..honest, content: Withdrawal { ..content, base: 2 } }, 1),
+    (
+      "recorded once",
+      SavedWithdrawal { ..honest, content: Withdrawal { ..content, facts: [2] } },
+      1,
+    ),
+    (
+      "a withdrawal on record",
+      SavedWithdrawal { ..honest, reopened: copy honest.reopened[..2] },
+      1,
+    ),
+    ("a withdrawal on record", honest, 2),
+  )
+
+  expect staff_break(rule, copied_state(), state => {
+    _ = reopen(edit state, [1])
+    file(edit state, saved, number)
+  })
+}
+
+test "a withdrawal isn't recorded twice, rewritten, lost or undone" {
+  var before = copied_state()
+  saved = reopen(edit before, [1])
+  file(edit before, saved)
+
+  expect staff_break("recorded once", before, state => file(edit state, saved, 2))
+  expect staff_break("never changed or lost", before, state => {
+    state.withdrawals.remove(("chur", "access", 1))
+  })
+
+  reworded = SavedWithdrawal { ..saved, content: Withdrawal { ..saved.content, reason: "9 h" } }
+  expect refusal_from(before, "ann", state => file(edit state, reworded)) is not none
+
+  untouched = copied_state().sections.get(key) else panic("it was just made")
+  expect staff_break("a withdrawal on record", before, state => state.sections.put(key, untouched))
+}
+
+test "a withdrawal comes with no edit" {
+  expect staff_break("an edit or a withdrawal on record", copied_state(), state => {
+    saved = reopen(edit state, [1])
+    file(edit state, saved)
+    add_edit(edit state, "ann", :de, :wording)
+  })
 }
