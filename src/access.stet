@@ -27,6 +27,12 @@ pub fn Rights.may_write(self, pharmacy: Str, language: Language) -> Bool {
   @decides_facts(pharmacy) or @assignment.writes.has(language)
 }
 
+// Whether they may withdraw a translation into this language, and with it every copy.
+pub fn Rights.may_withdraw(self, pharmacy: Str, language: Language) -> Bool {
+  is_translator = not @assignment.writes.is_empty()
+  @may_write(pharmacy, language) or (is_translator and @assignment.reads.has(language))
+}
+
 // The history names its authors, so it's only for those who may edit.
 pub fn Rights.sees_history(self, pharmacy: Str) -> Bool {
   @decides_facts(pharmacy) or not @assignment.writes.is_empty()

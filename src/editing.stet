@@ -5,8 +5,8 @@ import server/http { Created, Reply, Request, Response, SignedIn }
 import server/verbs { Verbs }
 import ./access { Rights }
 import ./languages { Language }
-import ./sections { Edit, NewFact, Refusal, Section, Translation }
-import ./state { database, SavedEdit, SavedReconciliation, State }
+import ./sections { Edit, NewFact, Refusal, Reopened, Section, Translation, Withdrawal }
+import ./state { database, SavedEdit, SavedReconciliation, SavedWithdrawal, State }
 import ./texts { NewLine, NewProse, SectionName }
 
 pub fn add_routes(edit router: http.Router<Text>) {
@@ -16,6 +16,7 @@ pub fn add_routes(edit router: http.Router<Text>) {
   })
 
   router.write("POST /pharmacies/:pharmacy/sections/:section/reconciliations", reconcile)
+  router.write("POST /pharmacies/:pharmacy/sections/:section/withdrawals", withdraw)
 }
 
 type FactNumbers = List<Int>
@@ -163,6 +164,43 @@ fn reconcile(
 
     state.sections.put((pharmacy, section), row)
     http.empty(204)
+  })
+}
+
+data WithdrawalForm is Json { language: Language, base: Int, facts: FactNumbers, reason: NewLine }
+data WithdrawalOutcome is Json { reopened: List<Reopened> }
+
+fn withdraw(
+  caller: SignedIn<Text>,
+  request: Request,
+  pharmacy: Str,
+  section: SectionName,
+  form: WithdrawalForm,
+) -> Response {
+  database.write(request, caller, (state, tx) => {
+    var row = error.found(state.sections.get((pharmacy, section)))
+    if not state.rights(tx.user_id, tx.role).may_withdraw(pharmacy, form.language) {
+      fail error.forbidden()
+    }
+
+    facts = form.facts.sorted()
+    new = Withdrawal { language: form.language, base: form.base, facts, reason: form.reason }
+    sources = state.sources(pharmacy, section, row, facts)
+    reopened = row.withdraw(new, sources) catch refusal {
+      if refusal is not :no_facts { fail to_error(refusal) }
+      fail error.conflict("A withdrawal has to name at least one fact.", code: "{refusal}")
+    }
+
+    state.withdrawals.insert((pharmacy, section, row.last_withdrawal), SavedWithdrawal {
+      content: new,
+      reopened,
+      after: row.last_edit,
+      author: tx.user_id,
+      at: tx.now,
+    })
+
+    state.sections.put((pharmacy, section), row)
+    Created(WithdrawalOutcome { reopened }).respond()
   })
 }
 

@@ -105,7 +105,12 @@ fn set_up_pharmacy(name: Str) -> Customer {
   }
 
   expect staff.post("{section}/reconciliations", `{"facts":[1,2]}`).status() == 204
-  for form in [scenes.wording("de", 1), fact("fr", 2, name, replaces: [1, 2])] {
+  expect staff.post("{section}/withdrawals", scenes.withdrawal("rm", 4, [1])).status() == 201
+  for form in [
+    scenes.wording("de", 1),
+    fact("fr", 2, name, replaces: [1, 2]),
+    translation("rm", 4, 3, [3]),
+  ] {
     expect staff.post("{section}/edits", form).status() == 201
   }
 
@@ -141,9 +146,10 @@ fn outsiders(chur: Directory) -> List<TestClient> {
 }
 
 // two_worlds makes up a request for every other route.
-fn try_to_reconcile(chur: Directory, callers: [TestClient]) {
+fn try_to_write(chur: Directory, callers: [TestClient]) {
   for caller in callers {
     _ = caller.post("{chur.section()}/reconciliations", `{"facts":[1,2]}`)
+    _ = caller.post(chur.withdrawals(), scenes.withdrawal("fr", 1, [1]))
   }
 }
 
@@ -159,7 +165,7 @@ test "only those who may edit a section can tell who made an edit" {
       () => chur.staff.post(chur.edits(), news),
       () => chur.admin.post(chur.edits(), news),
     )
-    try_to_reconcile(chur, others)
+    try_to_write(chur, others)
   })
 }
 
@@ -175,7 +181,7 @@ test "only those who may edit a section can tell who reconciled it" {
       () => chur.staff.post(chur.reconciliations(), `{"facts":[1,2]}`),
       () => chur.admin.post(chur.reconciliations(), `{"facts":[1,2]}`),
     )
-    try_to_reconcile(chur, others)
+    try_to_write(chur, others)
   })
 }
 
@@ -190,6 +196,6 @@ test "only a member and the admins can tell what they're assigned" {
       outsiders: others,
       () => assign(chur.admin, chur.translator, `{"reads":["it"],"writes":["rm"]}`),
     )
-    try_to_reconcile(chur, others)
+    try_to_write(chur, others)
   })
 }

@@ -48,6 +48,8 @@ pub fn Directory.reconciliations(self, name: Str = "access") -> Text {
   "{@section(name)}/reconciliations"
 }
 
+pub fn Directory.withdrawals(self, name: Str = "access") -> Text { "{@section(name)}/withdrawals" }
+
 // Has the staff make these edits.
 pub fn Directory.make(self, forms: [Text], name: Str = "access") {
   for form in forms { expect @staff.post(@edits(name), form).status() == 201 }
@@ -78,6 +80,20 @@ pub fn translation(language: Str, base: Int, source_revision: Int, facts: List<I
   form("translation", language, base, "in {language}")
     .put("source_revision", source_revision)
     .put("facts", facts)
+    .finish()
+}
+
+pub fn withdrawal(
+  language: Str,
+  base: Int,
+  facts: List<Int>,
+  reason: Str = "19 h, pas 9 h",
+) -> Text {
+  json.object()
+    .put("language", language)
+    .put("base", base)
+    .put("facts", facts)
+    .put("reason", reason)
     .finish()
 }
 

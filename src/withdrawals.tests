@@ -1,0 +1,204 @@
+// Withdrawing a translation, and redoing it.
+import json { Json }
+import server/scenarios { Reply, TestClient, anonymous }
+import ./scenes { Directory, assign, fact, translation, with_directory, withdrawal, wording }
+
+with scenarios
+
+// German states fact 1, and French, Italian and Romansh each translate it from the one before.
+fn chain(chur: Directory, name: Str = "access") {
+  chur.make([fact("de", 0, "19:00"), translation("fr", 0, 1, [1])], name)
+  chur.make([translation("it", 0, 2, [1]), translation("rm", 0, 3, [1])], name)
+}
+
+data Reopened is Json { language: Text, facts: List<Int> }
+
+// "it [1]" means that Italian lost fact 1.
+fn reopened(reply: Reply) -> List<Text> {
+  expect reply.status() == 201
+  json.decode_strict<List<Reopened>>(reply.json_at("reopened"))
+    .map(version => "{version.language} {version.facts}")
+}
+
+fn withdraw(chur: Directory, form: Str) -> List<Text> {
+  reopened(chur.staff.post(chur.withdrawals(), form))
+}
+
+// Returns one field of each version, from German to Romansh.
+fn of_versions(chur: Directory, field: Str) -> List<Text> {
+  shown = anonymous().get(chur.section())
+  ["de", "fr", "it", "rm"].map(language => shown.json_at("versions.{language}.{field}"))
+}
+
+fn refusal(reply: Reply) -> Text {
+  expect reply.status() == 409
+  reply.text_at("error")
+}
+
+fn member_with(chur: Directory, name: Str, assignment: Str) -> TestClient {
+  member = scenes.sign_up(name)
+  expect assign(chur.admin, member, assignment).status() == 200
+  member
+}
+
+fn neighbor(chur: Directory) -> TestClient {
+  elsewhere = [scenes.add_pharmacy(chur.admin, "Capricorn")]
+  member_with(chur, "neighbor", json.object().put("pharmacies", elsewhere).finish())
+}
+
+test "a withdrawal reopens every copy, though the source was mended, and changes no text" {
+  with_directory(chur => {
+    chain(chur)
+    chur.make([wording("fr", 2)])
+    texts = of_versions(chur, "text")
+
+    reply = chur.staff.post(chur.withdrawals(), withdrawal("fr", 5, [1]))
+    expect reply.status() == 201
+    expect reply.body
+      == `{"reopened":[{"language":"fr","facts":[1]},{"language":"it","facts":[1]},`
+        + `{"language":"rm","facts":[1]}]}`
+
+    expect of_versions(chur, "text") == texts
+    expect of_versions(chur, "revision") == ["1", "5", "3", "4"]
+    expect of_versions(chur, "current") == ["true", "false", "false", "false"]
+    expect of_versions(chur, "lacks") == ["[]", "[1]", "[1]", "[1]"]
+    expect chur.staff.get(chur.edits()).int_at("items.size") == 5
+  })
+}
+
+test "only a new translation brings a fact back, and never from a revision that lost it" {
+  with_directory(chur => {
+    chain(chur)
+    chur.make([wording("fr", 2)])
+    _ = withdraw(chur, withdrawal("fr", 5, [1]))
+    for source in [2, 4, 5] {
+      expect refusal(chur.translator.post(chur.edits(), translation("it", 3, source, [1])))
+        == "not_in_source"
+    }
+
+    expect chur.translator.post(chur.edits(), wording("it", 3)).json_at("lacks") == "[1]"
+    unchanged = translation("fr", 5, 1, [1]).replace("in fr", "reworded")
+    expect chur.staff.post(chur.edits(), unchanged).body
+      == `{"revision":7,"current":true,"lacks":[],"conflicts_with":[],"dropped":[]}`
+    expect of_versions(chur, "lacks") == ["[]", "[]", "[1]", "[1]"]
+
+    expect refusal(chur.translator.post(chur.edits(), translation("it", 6, 5, [1])))
+      == "not_in_source"
+    expect chur.translator.post(chur.edits(), translation("it", 6, 7, [1])).status() == 201
+  })
+}
+
+test "a withdrawal reopens neither its own source, nor a version that didn't copy it" {
+  with_directory(chur => {
+    chain(chur)
+    expect withdraw(chur, withdrawal("it", 3, [1])) == ["it [1]", "rm [1]"]
+    expect of_versions(chur, "current") == ["true", "true", "false", "false"]
+  })
+
+  with_directory(chur => {
+    chur.make([fact("de", 0, "19:00"), translation("fr", 0, 1, [1])])
+    chur.make([translation("it", 0, 2, [1]), translation("rm", 0, 1, [1])])
+    expect withdraw(chur, withdrawal("fr", 2, [1])) == ["fr [1]", "it [1]"]
+  })
+}
+
+// After the chain is withdrawn, French takes fact 1 from Italian, and the others from German.
+fn reverse_chain(chur: Directory) {
+  chain(chur)
+  _ = withdraw(chur, withdrawal("fr", 2, [1]))
+  chur.make([
+    translation("it", 3, 1, [1]),
+    translation("fr", 2, 5, [1]),
+    translation("rm", 4, 1, [1]),
+  ])
+}
+
+test "a withdrawal goes by where each version last took the fact from" {
+  with_directory(chur => {
+    reverse_chain(chur)
+    expect withdraw(chur, withdrawal("fr", 6, [1])) == ["fr [1]"]
+  })
+
+  with_directory(chur => {
+    reverse_chain(chur)
+    expect withdraw(chur, withdrawal("it", 5, [1], "19, non 9")) == ["fr [1]", "it [1]"]
+  })
+}
+
+test "a withdrawal goes fact by fact" {
+  with_directory(chur => {
+    chur.make([fact("de", 0, "19:00"), fact("de", 1, "Rampe"), translation("fr", 0, 2, [1, 2])])
+    chur.make([translation("it", 0, 3, [1]), translation("it", 4, 2, [2])])
+    chur.make([translation("rm", 0, 3, [2])])
+    expect withdraw(chur, withdrawal("fr", 3, [2, 1])) == ["fr [1, 2]", "it [1]", "rm [2]"]
+    expect of_versions(chur, "lacks") == ["[]", "[1,2]", "[1]", "[1,2]"]
+  })
+}
+
+test "a withdrawal that doesn't fit or isn't allowed is refused, and changes nothing" {
+  with_directory(chur => {
+    chain(chur)
+    chur.make([fact("de", 1, "Rampe")])
+    (path, before) = (chur.withdrawals(), anonymous().get(chur.section()).body)
+    refused = [
+      (withdrawal("fr", 1, [1]), "stale_base"),
+      (withdrawal("fr", 1, []), "stale_base"),
+      (withdrawal("fr", 2, []), "no_facts"),
+      (withdrawal("fr", 2, [1, 99]), "not_standing"),
+      (withdrawal("fr", 2, [5, 99]), "not_standing"),
+      (withdrawal("fr", 2, [1, 5]), "not_translated"),
+      (withdrawal("de", 5, [1]), "not_translated"),
+    ]
+    for (form, code) in refused { expect refusal(chur.staff.post(path, form)) == code }
+
+    outsiders = [
+      neighbor(chur),
+      member_with(chur, "german", `{"reads":["de"],"writes":["it"]}`),
+      member_with(chur, "reader", `{"reads":["fr"]}`),
+    ]
+    unknown = [chur.withdrawals("unwritten"), "/pharmacies/nowhere/sections/access/withdrawals"]
+    for caller in outsiders {
+      for base in [1, 2] {
+        expect caller.post(path, withdrawal("fr", base, [1])).status() == 403
+      }
+
+      for other in unknown {
+        expect caller.post(other, withdrawal("fr", 2, [1])).status() == 404
+      }
+    }
+
+    malformed = [
+      withdrawal("en", 2, [1]),
+      withdrawal("fr", 2, [1, 1]),
+      withdrawal("fr", 2, List.filled_by(201, at => at + 1)),
+      withdrawal("fr", 2, [1], " "),
+      withdrawal("fr", 2, [1], "\u{200b}"),
+      withdrawal("fr", 2, [1], "é".repeat(501)),
+      `{"language":"fr","base":2,"facts":[1]}`,
+    ]
+    for form in malformed {
+      expect chur.staff.post(path, form).status() == 400
+      expect outsiders[0].post(unknown[0], form).status() == 400
+    }
+
+    expect anonymous().post(path, withdrawal("fr", 2, [1])).status() == 401
+    expect anonymous().get(chur.section()).body == before
+  })
+}
+
+test "staff, admins, and translators who read or write the language may withdraw from it" {
+  with_directory(chur => {
+    callers = [
+      chur.staff,
+      chur.admin,
+      member_with(chur, "reader", `{"reads":["fr"],"writes":["de"]}`),
+      member_with(chur, "writer", `{"writes":["fr"]}`),
+    ]
+
+    for at, caller in callers {
+      chain(chur, "s{at}")
+      reply = caller.post(chur.withdrawals("s{at}"), withdrawal("fr", 2, [1], "é".repeat(500)))
+      expect reopened(reply) == ["fr [1]", "it [1]", "rm [1]"]
+    }
+  })
+}
