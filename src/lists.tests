@@ -1,5 +1,5 @@
-// Every page of /work and /conflicts, for each kind of caller, and what each edit says that it
-// dropped, against a model of each section.
+// Every page of /work and /conflicts, for each kind of caller, and what each edit dropped and each
+// withdrawal reopened, against a model of each section.
 import json { Json }
 import server/scenarios { TestClient, kill, start }
 import ./access { Assignment }
@@ -12,8 +12,25 @@ with scenarios
 
 data Work is Json { pharmacy: Text, section: Text, disputed: Bool, tasks: List<Task> }
 data Task { language: Language, base: Int, lacks: List<Lacked>, source: Source? }
-data Lacked { fact: Int, origin: Language, outdated: List<Int>, included_in: List<Language> }
-data Source { language: Language, revision: Int, facts: List<Int>, outdated: List<Int> }
+
+data Lacked {
+  fact: Int,
+  origin: Language,
+  outdated: List<Int>,
+  included_in: List<Language>,
+  withdrawal: Complaint?,
+}
+
+data Complaint { language: Language, reason: Text }
+
+data Source {
+  language: Language,
+  revision: Int,
+  facts: List<Int>,
+  outdated: List<Int>,
+  withdrawn: List<Int>,
+}
+
 data Dispute is Json { pharmacy: Text, section: Text, facts: List<Contested> }
 data Contested { fact: Int, conflicts_with: List<Int> }
 data Outcome is Json { dropped: List<Int> }
@@ -39,6 +56,8 @@ fn Place.task(self, language: Language, reads: [Language]) -> Task? {
     origin: @model.revisions[number - 1].language,
     outdated: @model.outdated(language, number),
     included_in: Language.all.filter(other => @model.includes(other, number)),
+    withdrawal: @model.withdrawal(language, number)
+      .map(withdrawn => Complaint { language: withdrawn.language, reason: withdrawn.reason }),
   })
 
   source = @model.best_source(language, reads).map(best => Source {
@@ -46,6 +65,7 @@ fn Place.task(self, language: Language, reads: [Language]) -> Task? {
     revision: @model.revision(best),
     facts: lacking.filter(number => @model.includes(best, number)),
     outdated: @model.still_stated(best).filter(number => not @model.standing().has(number)),
+    withdrawn: @model.withdrawn_from(best),
   })
 
   Task { language, base: @model.revision(language), lacks, source }
@@ -66,6 +86,7 @@ type Action =
   | carry(Language, source: Language)
   | catch_up
   | settle
+  | withdraw(Language)
 
 fn Place.act(edit self, staff: TestClient, action: Action) {
   match action {
@@ -81,7 +102,20 @@ fn Place.act(edit self, staff: TestClient, action: Action) {
       expect staff.post("{@path()}/reconciliations", form).status() == 204
       @model.compatible.push(@model.standing())
     }
+    :withdraw(language) => @withdraw(staff, language)
   }
+}
+
+// Withdraws the latest two facts that a version has translated, with a reason that's used nowhere
+// else.
+fn Place.withdraw(edit self, caller: TestClient, language: Language) {
+  facts = @model.translated(language).last_items(2).reversed()
+  if facts.is_empty() { return }
+
+  reason = "{@path()} {@model.withdrawn.size}"
+  form = scenes.withdrawal(language.name, @model.revision(language), facts, reason)
+  expect caller.post("{@path()}/withdrawals", form).json_at("reopened")
+    == json.encode(@model.withdraw(language, facts, reason))
 }
 
 fn Place.state(edit self, staff: TestClient, language: Language, replaces: List<Int>) {

@@ -26,6 +26,7 @@ data EntrySection {
   text: Text?,
   current: Bool,
   lacks: List<Int>,
+  withdrawn: List<Int>,
   disputed: Bool,
   current_in: List<Language>,
 }
@@ -44,6 +45,7 @@ fn show_entry(_: Anyone, request: Request, pharmacy: Str, language: Language) ->
         text: section.text_in(language),
         current: section.is_current(language),
         lacks: section.lacking(language),
+        withdrawn: section.withdrawn_from(language),
         disputed: section.is_disputed(),
         current_in: Language.all.filter(other => section.is_current(other)),
       })
@@ -65,6 +67,7 @@ data VersionView {
   current: Bool,
   includes: List<Int>,
   lacks: List<Int>,
+  withdrawn: List<Int>,
 }
 
 VersionView is Json { writes_null = true }
@@ -97,6 +100,7 @@ fn show_section(_: Anyone, request: Request, pharmacy: Str, section: SectionName
       current: row.is_current(language),
       includes: row.facts.keys().filter(number => row.facts[number].is_in(language)),
       lacks: row.lacking(language),
+      withdrawn: row.withdrawn_from(language),
     })
 
     SectionView { disputed: row.is_disputed(), versions, facts: fact_views(row) }

@@ -41,6 +41,13 @@ fn member_with(chur: Directory, name: Str, assignment: Str) -> TestClient {
   member
 }
 
+// Returns the work of someone who translates from one language into another.
+fn task(chur: Directory, source: Str, target: Str) -> Reply {
+  languages = json.object().put("reads", [source]).put("writes", [target]).finish()
+  expect assign(chur.admin, chur.translator, languages).status() == 200
+  chur.translator.get("/work")
+}
+
 fn neighbor(chur: Directory) -> TestClient {
   elsewhere = [scenes.add_pharmacy(chur.admin, "Capricorn")]
   member_with(chur, "neighbor", json.object().put("pharmacies", elsewhere).finish())
@@ -66,6 +73,50 @@ test "a withdrawal reopens every copy, though the source was mended, and changes
   })
 }
 
+test "readers are told which texts are wrong, and translators why" {
+  with_directory(chur => {
+    chain(chur)
+    chur.make([wording("fr", 2)])
+    _ = withdraw(chur, withdrawal("fr", 5, [1]))
+    expect of_versions(chur, "withdrawn") == ["[]", "[1]", "[1]", "[1]"]
+    for language in ["de", "fr", "it", "rm"] {
+      entry = anonymous().get("/pharmacies/{chur.pharmacy}/versions/{language}")
+      expect entry.json_at("current") == "{language == "de"}"
+      expect entry.json_at("sections.0.withdrawn") == if language == "de" { "[]" } else { "[1]" }
+      expect entry.json_at("sections.0.current_in") == `["de"]`
+    }
+
+    work = chur.translator.get("/work")
+    expect work.json_at("items.0.tasks.0.lacks")
+      == `[{"fact":1,"origin":"de","summary":"19:00","outdated":[],"included_in":["de"],`
+        + `"withdrawal":{"language":"fr","reason":"19 h, pas 9 h"}}]`
+    expect work.json_at("items.0.tasks.0.source")
+      == `{"language":"de","revision":1,"text":"19:00","facts":[1],"outdated":[],"withdrawn":[]}`
+    expect task(chur, "fr", "it").json_at("items.0.tasks.0.source") == "null"
+  })
+}
+
+test "a withdrawn fact is lacking for conflicts, and still stated for corrections" {
+  with_directory(chur => {
+    chur.make([fact("de", 0, "18:00"), translation("fr", 0, 1, [1])])
+    chur.make([fact("de", 1, "19:00", replaces: [1]), translation("fr", 2, 3, [3])])
+    _ = withdraw(chur, withdrawal("fr", 4, [3]))
+    expect chur.work() == ["fr: 3 []", "it: 3 []", "rm: 3 []"]
+    expect anonymous().get(chur.section()).json_at("disputed") == "false"
+
+    expect chur.staff.post(chur.edits(), fact("fr", 4, "Rampe")).json_at("conflicts_with") == "[3]"
+    expect task(chur, "fr", "it").json_at("items.0.tasks.0.source")
+      == `{"language":"fr","revision":5,"text":"Rampe","facts":[5],"outdated":[],"withdrawn":[3]}`
+
+    chur.make([fact("de", 3, "20:00", replaces: [3])])
+    expect task(chur, "fr", "it").json_at("items.0.tasks.0.source")
+      == `{"language":"fr","revision":5,"text":"Rampe","facts":[5],"outdated":[3],"withdrawn":[]}`
+    expect task(chur, "de", "fr").json_at("items.0.tasks.0.lacks")
+      == `[{"fact":6,"origin":"de","summary":"20:00","outdated":[3],"included_in":["de"],`
+        + `"withdrawal":null}]`
+  })
+}
+
 test "only a new translation brings a fact back, and never from a revision that lost it" {
   with_directory(chur => {
     chain(chur)
@@ -81,6 +132,7 @@ test "only a new translation brings a fact back, and never from a revision that 
     expect chur.staff.post(chur.edits(), unchanged).body
       == `{"revision":7,"current":true,"lacks":[],"conflicts_with":[],"dropped":[]}`
     expect of_versions(chur, "lacks") == ["[]", "[]", "[1]", "[1]"]
+    expect of_versions(chur, "withdrawn") == ["[]", "[]", "[1]", "[1]"]
 
     expect refusal(chur.translator.post(chur.edits(), translation("it", 6, 5, [1])))
       == "not_in_source"
@@ -122,6 +174,8 @@ test "a withdrawal goes by where each version last took the fact from" {
   with_directory(chur => {
     reverse_chain(chur)
     expect withdraw(chur, withdrawal("it", 5, [1], "19, non 9")) == ["fr [1]", "it [1]"]
+    expect task(chur, "de", "fr").json_at("items.0.tasks.0.lacks.0.withdrawal")
+      == `{"language":"it","reason":"19, non 9"}`
   })
 }
 
@@ -132,6 +186,11 @@ test "a withdrawal goes fact by fact" {
     chur.make([translation("rm", 0, 3, [2])])
     expect withdraw(chur, withdrawal("fr", 3, [2, 1])) == ["fr [1, 2]", "it [1]", "rm [2]"]
     expect of_versions(chur, "lacks") == ["[]", "[1,2]", "[1]", "[1,2]"]
+    expect of_versions(chur, "withdrawn") == ["[]", "[1,2]", "[1]", "[2]"]
+
+    romansh = task(chur, "de", "rm")
+    expect romansh.json_at("items.0.tasks.0.lacks.0.withdrawal") == "null"
+    expect romansh.text_at("items.0.tasks.0.lacks.1.withdrawal.language") == "fr"
   })
 }
 

@@ -9,7 +9,7 @@ import ./paging { Page, PageQuery }
 import ./reading { FactView }
 import ./sections { Section }
 import ./sources
-import ./state { database }
+import ./state { database, State }
 
 pub fn add_routes(edit router: http.Router<Text>) {
   router.read("GET /work", list_work)
@@ -28,10 +28,31 @@ data LackedFact {
   summary: Text,
   outdated: List<Int>,
   included_in: List<Language>,
+  withdrawal: Complaint?,
 }
 
-// `facts` are the ones to carry over, and `outdated` the ones that mustn't be copied with them.
-data Source { language: Language, revision: Int, text: Text, facts: List<Int>, outdated: List<Int> }
+LackedFact is Json { writes_null = true }
+
+// Where a withdrawal was made, and why.
+data Complaint { language: Language, reason: Text }
+
+// Finds one of a section's withdrawals by its number.
+fn complaint(state: State, pharmacy: Str, name: Str, number: Int) -> Complaint {
+  state.withdrawals.read((pharmacy, name, number), saved => {
+    Complaint { language: saved.content.language, reason: saved.content.reason }
+  }) else panic("each withdrawal is on record")
+}
+
+// `facts` are the ones to carry over. Those in `outdated` and `withdrawn` mustn't be copied with
+// them.
+data Source {
+  language: Language,
+  revision: Int,
+  text: Text,
+  facts: List<Int>,
+  outdated: List<Int>,
+  withdrawn: List<Int>,
+}
 
 spec fn Task.is_right(self, section: Section, language: Language, reads: [Language]) -> Bool {
   @language == language
@@ -61,9 +82,15 @@ spec fn Task.has_readable_source(self, section: Section, reads: [Language]) -> B
     and section.versions.at(source.language)?.text == source.text
     and source.facts == sources.supplied(section, source.language, @language)
     and source.outdated == section.outdated_in(source.language)
+    and source.withdrawn == section.withdrawn_from(source.language)
 }
 
-fn task(section: Section, language: Language, reads: [Language]) -> Task? {
+fn task(
+  section: Section,
+  language: Language,
+  reads: [Language],
+  complaint_for: pure fn(Int) -> Complaint,
+) -> Task? {
   claim (result is none) == section.lacking(language).is_empty()
   claim if result is some(found) { found.is_right(section, language, reads) }
 
@@ -75,6 +102,7 @@ fn task(section: Section, language: Language, reads: [Language]) -> Task? {
       summary: fact.summary,
       outdated: section.statements.outdated(language, number),
       included_in: Language.all.filter(other => fact.is_in(other)),
+      withdrawal: fact.withdrawal_from(language).map(withdrawal => complaint_for(withdrawal)),
     }
   })
 
@@ -86,6 +114,7 @@ fn task(section: Section, language: Language, reads: [Language]) -> Task? {
     text: section.text_in(best) else panic("a version that includes a fact has a text"),
     facts: sources.supplied(section, best, language),
     outdated: section.outdated_in(best),
+    withdrawn: section.withdrawn_from(best),
   })
 
   Task {
@@ -97,7 +126,13 @@ fn task(section: Section, language: Language, reads: [Language]) -> Task? {
   }
 }
 
-fn work_in(pharmacy: Str, name: Str, section: Section, assignment: Assignment) -> SectionWork? {
+fn work_in(
+  state: State,
+  pharmacy: Str,
+  name: Str,
+  section: Section,
+  assignment: Assignment,
+) -> SectionWork? {
   claim (result is none) == assignment.writes.all(language => section.lacking(language).is_empty())
   claim if result is some(work) {
     work.pharmacy == pharmacy and work.section == name and work.disputed == section.is_disputed()
@@ -117,7 +152,10 @@ fn work_in(pharmacy: Str, name: Str, section: Section, assignment: Assignment) -
     }
   }
 
-  tasks = assignment.writes.filter_map(language => task(section, language, assignment.reads))
+  tasks = assignment.writes.filter_map(language => {
+    task(section, language, assignment.reads, number => complaint(state, pharmacy, name, number))
+  })
+
   if tasks.is_empty() { return none }
   SectionWork { pharmacy, section: name, disputed: section.is_disputed(), tasks }
 }
@@ -129,7 +167,7 @@ fn list_work(caller: SignedIn<Text>, request: Request, wanted: PageQuery) -> Pag
 
     paging.reply(
       state.sections.all().page(wanted.from, wanted.limit, ((pharmacy, name), section) => {
-        work_in(pharmacy, name, section, assignment)
+        work_in(state, pharmacy, name, section, assignment)
       })
     )
   })

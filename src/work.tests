@@ -8,12 +8,12 @@ test "a translator sees work at once, and a source as soon as they can read one"
     chur.make([fact("rm", 0, "Rampa")])
     waiting = chur.translator.get("/work")
     expect waiting.json_at("items.0.tasks.0.lacks")
-      == `[{"fact":1,"origin":"rm","summary":"Rampa","outdated":[],"included_in":["rm"]}]`
+      == `[{"fact":1,"origin":"rm","summary":"Rampa","outdated":[],"included_in":["rm"],"withdrawal":null}]`
     expect waiting.json_at("items.0.tasks.0.source") == "null"
 
     chur.make([translation("de", 0, 1, [1]), wording("de", 2)])
     expect chur.translator.get("/work").json_at("items.0.tasks.0.source")
-      == `{"language":"de","revision":3,"text":"reworded","facts":[1],"outdated":[]}`
+      == `{"language":"de","revision":3,"text":"reworded","facts":[1],"outdated":[],"withdrawn":[]}`
 
     expect chur.translator.post(chur.edits(), translation("it", 0, 3, [1])).status() == 201
     chur.make([wording("rm", 1)])
@@ -39,7 +39,7 @@ test "work names the text to start from, and what it has to stop saying" {
     expect work.int_at("items.0.tasks.0.base") == 1
       and work.text_at("items.0.tasks.0.text") == "Scala"
     expect work.json_at("items.0.tasks.0.lacks")
-      == `[{"fact":4,"origin":"de","summary":"Lift","outdated":[1],"included_in":["de"]}]`
+      == `[{"fact":4,"origin":"de","summary":"Lift","outdated":[1],"included_in":["de"],"withdrawal":null}]`
   })
 }
 
@@ -79,16 +79,16 @@ test "a source that still states a replaced fact says so, until it takes in the 
     chur.make([fact("it", 2, "19:00", replaces: [1]), fact("de", 1, "Rampe")])
     work = chur.translator.get("/work")
     expect work.json_at("items.0.tasks.0.lacks")
-      == `[{"fact":4,"origin":"de","summary":"Rampe","outdated":[],"included_in":["de"]}]`
+      == `[{"fact":4,"origin":"de","summary":"Rampe","outdated":[],"included_in":["de"],"withdrawal":null}]`
     expect work.json_at("items.0.tasks.0.source")
-      == `{"language":"de","revision":4,"text":"Rampe","facts":[4],"outdated":[1]}`
+      == `{"language":"de","revision":4,"text":"Rampe","facts":[4],"outdated":[1],"withdrawn":[]}`
 
     chur.make([wording("de", 4)])
     expect chur.translator.get("/work").json_at("items.0.tasks.0.source")
-      == `{"language":"de","revision":5,"text":"reworded","facts":[4],"outdated":[1]}`
+      == `{"language":"de","revision":5,"text":"reworded","facts":[4],"outdated":[1],"withdrawn":[]}`
 
     chur.make([translation("de", 5, 3, [3])])
     expect chur.translator.get("/work").json_at("items.0.tasks.0.source")
-      == `{"language":"de","revision":6,"text":"in de","facts":[4],"outdated":[]}`
+      == `{"language":"de","revision":6,"text":"in de","facts":[4],"outdated":[],"withdrawn":[]}`
   })
 }
