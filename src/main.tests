@@ -185,6 +185,26 @@ test "only those who may edit a section can tell who reconciled it" {
   })
 }
 
+test "only those who may edit a section can tell who withdrew a translation, or why" {
+  set_time_limit(5m)
+  two_worlds.run(with_server, worlds => {
+    chur = scenes.set_up_directory()
+    chur.make([fact("fr", 0, "Escalier"), fact("de", 0, "Rampe"), translation("it", 0, 1, [1])])
+
+    // They read the language but write none, so they aren't a translator.
+    reader = sign_up("reader")
+    expect assign(chur.admin, reader, `{"reads":["it"]}`).status() == 200
+    others = outsiders(chur) + [reader]
+    _ = worlds.secretly_either(
+      owner: chur.staff,
+      outsiders: others,
+      () => chur.staff.post(chur.withdrawals(), scenes.withdrawal("it", 3, [1], "Scala")),
+      () => chur.admin.post(chur.withdrawals(), scenes.withdrawal("it", 3, [1], "Rampa")),
+    )
+    try_to_write(chur, others)
+  })
+}
+
 test "only a member and the admins can tell what they're assigned" {
   set_time_limit(5m)
   two_worlds.run(with_server, worlds => {

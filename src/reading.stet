@@ -5,8 +5,8 @@ import server/http { Anyone, Request, SignedIn }
 import server/verbs { Verbs }
 import ./languages { Language, PerLanguage, per_language }
 import ./paging { Page, PageQuery }
-import ./sections { Change, Section }
-import ./state { database, SavedReconciliation, State }
+import ./sections { Change, Reopened, Section }
+import ./state { database, SavedReconciliation, SavedWithdrawal, State }
 import ./texts { SectionName }
 
 pub fn add_routes(edit router: http.Router<Text>) {
@@ -14,6 +14,7 @@ pub fn add_routes(edit router: http.Router<Text>) {
   router.read("GET /pharmacies/:pharmacy/sections/:section", show_section)
   router.read("GET /pharmacies/:pharmacy/sections/:section/edits", list_edits)
   router.read("GET /pharmacies/:pharmacy/sections/:section/reconciliations", list_reconciliations)
+  router.read("GET /pharmacies/:pharmacy/sections/:section/withdrawals", list_withdrawals)
 }
 
 // A pharmacy's whole entry in one language.
@@ -156,6 +157,35 @@ fn list_reconciliations(
     paging.reply(rows.page(wanted.from, wanted.limit, (_, saved) => {
       SavedReconciliation { facts, after, author, at } = saved
       ReconciliationView { facts, after, author, at }
+    }))
+  })
+}
+
+data WithdrawalView is Json {
+  language: Language,
+  facts: List<Int>,
+  reason: Text,
+  reopened: List<Reopened>,
+  after: Int,
+  author: Text,
+  at: Moment,
+}
+
+fn list_withdrawals(
+  caller: SignedIn<Text>,
+  request: Request,
+  pharmacy: Str,
+  section: SectionName,
+  wanted: PageQuery,
+) -> Page<WithdrawalView> {
+  database.read(request, state => {
+    check_history_access(state, caller, pharmacy, section)
+
+    rows = state.withdrawals.all().under((pharmacy, section))
+    paging.reply(rows.page(wanted.from, wanted.limit, (_, saved) => {
+      SavedWithdrawal { content, reopened, after, author, at } = saved
+      sections.Withdrawal { language, facts, reason, .. } = content
+      WithdrawalView { language, facts, reason, reopened, after, author, at }
     }))
   })
 }

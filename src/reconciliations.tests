@@ -60,7 +60,7 @@ test "each accepted reconciliation is listed once, and for good" {
   })
 }
 
-test "the list has the same readers and refusals as the list of edits" {
+test "the list has the same readers and refusals as those of edits and withdrawals" {
   with_directory(chur => {
     dispute(chur)
     expect chur.staff.post(chur.reconciliations(), naming([1, 2])).status() == 204
@@ -83,6 +83,7 @@ test "the list has the same readers and refusals as the list of edits" {
     for (caller, name, status) in cases {
       expect caller.get(chur.reconciliations(name)).status() == status
       expect caller.get(chur.edits(name)).status() == status
+      expect caller.get(chur.withdrawals(name)).status() == status
     }
   })
 }

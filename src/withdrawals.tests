@@ -1,6 +1,7 @@
-// Withdrawing a translation, and redoing it.
+// Withdrawing a translation, redoing it, and a section's list of withdrawals.
 import json { Json }
-import server/scenarios { Reply, TestClient, anonymous }
+import tasks
+import server/scenarios { Reply, TestClient, anonymous, kill, start, wait }
 import ./scenes { Directory, assign, fact, translation, with_directory, withdrawal, wording }
 
 with scenarios
@@ -25,8 +26,8 @@ fn withdraw(chur: Directory, form: Str) -> List<Text> {
 }
 
 // Returns one field of each version, from German to Romansh.
-fn of_versions(chur: Directory, field: Str) -> List<Text> {
-  shown = anonymous().get(chur.section())
+fn of_versions(chur: Directory, field: Str, name: Str = "access") -> List<Text> {
+  shown = anonymous().get(chur.section(name))
   ["de", "fr", "it", "rm"].map(language => shown.json_at("versions.{language}.{field}"))
 }
 
@@ -242,6 +243,7 @@ test "a withdrawal that doesn't fit or isn't allowed is refused, and changes not
 
     expect anonymous().post(path, withdrawal("fr", 2, [1])).status() == 401
     expect anonymous().get(chur.section()).body == before
+    expect chur.staff.get(path).body == `{"items":[],"next":null}`
   })
 }
 
@@ -258,6 +260,127 @@ test "staff, admins, and translators who read or write the language may withdraw
       chain(chur, "s{at}")
       reply = caller.post(chur.withdrawals("s{at}"), withdrawal("fr", 2, [1], "é".repeat(500)))
       expect reopened(reply) == ["fr [1]", "it [1]", "rm [1]"]
+    }
+  })
+}
+
+data Item is Json {
+  language: Text,
+  facts: List<Int>,
+  reason: Text,
+  reopened: List<Reopened>,
+  after: Int,
+  author: Text,
+  at: Moment,
+}
+
+fn items(page: Reply) -> List<Item> { json.decode_strict<List<Item>>(page.json_at("items")) }
+
+fn listed(chur: Directory, name: Str = "access") -> List<Item> {
+  items(chur.admin.get(chur.withdrawals(name)))
+}
+
+fn id_of(member: TestClient) -> Text { member.get("/me").text_at("id") }
+
+test "a withdrawal is listed once, and for good" {
+  with_directory(chur => {
+    chain(chur)
+    (path, form, tina) = (chur.withdrawals(), withdrawal("fr", 2, [1]), id_of(chur.translator))
+    began = Clock.now()
+    with_key = chur.translator.with_header("idempotency-key", "first")
+    for _ in 0..2 {
+      expect reopened(with_key.post(path, form)) == ["fr [1]", "it [1]", "rm [1]"]
+    }
+
+    expect refusal(chur.translator.post(path, form)) == "not_translated"
+
+    [item] = listed(chur) else panic("there should be one")
+    expect began - 1s < item.at <= Clock.now()
+    expect item == Item {
+      language: "fr",
+      facts: [1],
+      reason: "19 h, pas 9 h",
+      reopened: ["fr", "it", "rm"].map(language => Reopened { language, facts: [1] }),
+      after: 4,
+      author: tina,
+      at: item.at,
+    }
+
+    chur.make([fact("de", 1, "20:00", replaces: [1])])
+    expect chur.translator.delete("/me").status() == 204
+    wait(1m)  // A member's rows are removed in the background.
+    kill()
+    start([])
+    expect listed(chur) == [item]
+    expect neighbor(chur).get(path).status() == 403 and anonymous().get(path).status() == 401
+  })
+}
+
+test "each section lists its own withdrawals in pages, oldest first, even with no edit between" {
+  with_directory(chur => {
+    chain(chur, "access-2")
+    chur.make([fact("de", 0, "19:00"), fact("de", 1, "Rampe")])
+    chur.make([translation("fr", 0, 2, [1, 2]), translation("it", 0, 3, [1, 2])])
+    _ = withdraw(chur, withdrawal("it", 4, [2, 1]))
+    _ = reopened(chur.staff.post(chur.withdrawals("access-2"), withdrawal("rm", 4, [1])))
+    _ = withdraw(chur, withdrawal("fr", 3, [2]))
+
+    both = listed(chur)
+    expect both.map(item => "{item.language} {item.facts} {item.after}")
+      == ["it [1, 2] 4", "fr [2] 4"]
+    expect listed(chur, "access-2").map(item => item.language) == ["rm"]
+
+    first = chur.translator.get("{chur.withdrawals()}?limit=1")
+    second = chur.translator.get("{chur.withdrawals()}?limit=1&from={first.text_at("next")}")
+    expect items(first) == both[..1] and items(second) == both[1..]
+    expect second.json_at("next") == "null"
+  })
+}
+
+test "of withdrawals and a copy at the same time, no copy escapes and no loss is listed twice" {
+  with_directory(chur => {
+    chur.make([fact("de", 0, "19:00"), translation("fr", 0, 1, [1])])
+    tries = [
+      (chur.staff, chur.withdrawals(), withdrawal("fr", 2, [1])),
+      (chur.admin, chur.withdrawals(), withdrawal("fr", 2, [1])),
+      (chur.translator, chur.edits(), translation("it", 0, 2, [1])),
+    ]
+    replies = simulate(only: [], () => {
+      tasks.map(tries, ((caller, path, form)) => caller.post(path, form))
+    })
+
+    expect of_versions(chur, "lacks") == ["[]", "[1]", "[1]", "[1]"]
+    winner = if replies[0].status() == 201 { 0 } else { 1 }
+    expect refusal(replies[1 - winner]) == "not_translated"
+    expect listed(chur).map(item => item.author) == [id_of(tries[winner].0)]
+    if replies[2].status() == 201 {
+      expect reopened(replies[winner]) == ["fr [1]", "it [1]"]
+    } else {
+      expect refusal(replies[2]) == "not_in_source" and reopened(replies[winner]) == ["fr [1]"]
+    }
+  })
+}
+
+fn withdraw_with_key(chur: Directory, name: Str) -> Reply {
+  chur.staff.with_header("idempotency-key", name)
+    .post(chur.withdrawals(name), withdrawal("fr", 2, [1]))
+}
+
+test "whatever fails, a fact is lost just if that's listed, and a retry isn't listed again" {
+  set_time_limit(5m)
+  with_directory(chur => {
+    names = ["access", "services"]
+    for name in names { chain(chur, name) }
+    replies = simulate(() => tasks.map(names, name => withdraw_with_key(chur, name)))
+
+    for at, name in names {
+      is_listed = not listed(chur, name).is_empty()
+      lost = if is_listed { "[1]" } else { "[]" }
+      expect of_versions(chur, "withdrawn", name) == ["[]", lost, lost, lost]
+      if replies[at].end is :status(201) { expect is_listed }
+
+      expect reopened(withdraw_with_key(chur, name)) == ["fr [1]", "it [1]", "rm [1]"]
+      expect listed(chur, name).size == 1
     }
   })
 }
