@@ -1,11 +1,12 @@
+import json
 import server/saved_state
 import server/scenarios { anonymous, becomes_true, kill, start }
 import server/store
 import ./languages { Language }
 import ./main
 import ./model { Model }
-import ./scenes { Directory, fact, log_in, translation }
-import ./sections { Change, Edit, NewFact, Translation }
+import ./scenes { Directory, fact, log_in, translation, withdrawal }
+import ./sections { Change, Edit, NewFact, Reopened, Translation }
 import ./state { SavedEdit }
 
 with scenarios
@@ -88,6 +89,39 @@ test "a conflict that was reconciled off the record stays settled, and isn't lis
     start([])
     listed = chur.staff.get(chur.reconciliations())
     expect listed.int_at("items.size") == 1 and listed.json_at("items.0.facts") == "[3,5]"
+  })
+}
+
+// The first and third releases wrote these folders. In both of their sections, German states a
+// fact, French translates it, and Italian translates that. Romansh then translates from Italian in
+// "chain", and from German in "fork".
+const first_release_copies = embed "../test/first-release-copies/"
+const third_release_copies = embed "../test/third-release-copies/"
+
+test "a translation that an earlier release saved is withdrawn with just its copies" {
+  files = if each(true, false) { first_release_copies } else { third_release_copies }
+  cases: List<(Str, Str, Int, List<Language>)> = [
+    ("chain", "it", 3, [:it, :rm]),
+    ("chain", "fr", 2, [:fr, :it, :rm]),
+    ("fork", "fr", 2, [:fr, :it]),
+  ]
+  (name, language, base, reopened) = each(cases)
+
+  with_data(files, () => {
+    start([])
+    chur = old_directory()
+    expect chur.staff.get(chur.withdrawals(name)).json_at("items") == "[]"
+    reply = chur.staff.post(chur.withdrawals(name), withdrawal(language, base, [1]))
+    expect reply.json_at("reopened")
+      == json.encode(reopened.map(version => Reopened { language: version, facts: [1] }))
+
+    kill()
+    start([])
+    shown = anonymous().get(chur.section(name))
+    for version in Language.all {
+      expect shown.json_at("versions.{version}.withdrawn")
+        == if reopened.has(version) { "[1]" } else { "[]" }
+    }
   })
 }
 

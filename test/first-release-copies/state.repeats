@@ -1,0 +1,1 @@
+™Κ―Iχ~J°KX¨.›f¶s†ΡΉ9ΏςμωE?i[H

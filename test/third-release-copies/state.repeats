@@ -1,0 +1,1 @@
+ŸíÄàt=û‚ÅÔ³ÿ/@¤Ùhf{[Ž¯€Ó¯Ì„\Oib
