@@ -8,6 +8,8 @@ import web
 data Joined is Json { token: Text }
 data Row is Json { id: Text }
 data Outcome is Json { revision: Int, dropped: List<Int> }
+data Withdrawn is Json { reopened: List<Reopened> }
+data Reopened is Json { language: Text, facts: List<Int> }
 
 const most_facts = 200
 const languages: List<Text> = ["de", "fr", "it", "rm"]
@@ -108,6 +110,53 @@ fn check_longest_warnings(api: web.Client, pharmacy: Str, cursor: Str) {
   check(outcome.dropped == stated, "one edit should drop them all")
 }
 
+// German fills a section, and each fact goes through the other three languages by a translation of
+// its own, with the longest text. One withdrawal then takes them all.
+fn check_largest_withdrawal(api: web.Client, pharmacy: Str) {
+  for revision in 1..=4 * most_facts {
+    // The edits go round the languages, so each translates the one before it.
+    step = (revision - 1) % 4
+    change = if step == 0 {
+      fact([])
+    } else {
+      json.object()
+        .put("kind", "translation")
+        .put("source_revision", revision - 1)
+        .put("facts", [revision - step])
+    }
+
+    form = change
+      .put("language", languages[step])
+      .put("base", max(revision - 4, 0))
+      .put("text", "💊".repeat(10_000))
+    _ = api.post_json<Outcome>("/pharmacies/{pharmacy}/sections/access/edits", form.finish())
+  }
+
+  facts = List.filled_by(most_facts, at => 4 * at + 1)
+  reason = "💊".repeat(500)
+  form = json.object()
+    .put("language", "fr")
+    .put("base", 4 * most_facts - 2)
+    .put("facts", facts.reversed())
+    .put("reason", reason)
+  expected = languages[1..].map(language => Reopened { language, facts })
+  outcome =
+    api.post_json<Withdrawn>("/pharmacies/{pharmacy}/sections/access/withdrawals", form.finish())
+  check(outcome.reopened == expected, "every translation should be reopened")
+
+  listed = json.parse(api.get("/pharmacies/{pharmacy}/sections/access/withdrawals").body)
+    .at("items")
+    .item(0)
+  check(listed.at("reopened").decode<List<Reopened>>() == expected, "they should all be on record")
+
+  work = json.parse(api.get("/work").body)
+  lacks = work.at("items").item(0).at("tasks").item(2).at("lacks")
+  check(lacks.items().count() == most_facts, "Romansh should lack every fact")
+  for lacked in lacks.items() {
+    check(lacked.at("withdrawal").at("reason").text() == reason, "each should have the reason")
+  }
+}
+
 fn main() {
   url = settings.url("URL") else panic("URL isn't set")
   var api = web.Client { site: web.site(url) }, server = start()
@@ -148,6 +197,7 @@ fn main() {
 
   check_largest_reconciliation(api, pharmacy)
   check_longest_warnings(api, pharmacy, work.at("next").text())
+  check_largest_withdrawal(api, pharmacy)
 
   check(exec.stop(server, :term, 10s) is :exited(0), "the server didn't stop cleanly")
 }
