@@ -7,6 +7,14 @@ import ./sections { Edit, Fact, Reopened, Section, Sources, Version, Withdrawal 
 // `made` is none if no edit was recorded, and `reopened` is empty if no withdrawal was. This leaves
 // conflicts to `explains_conflicts`.
 pub fn explains(made: Edit?, reopened: [Reopened], was: Section, now: Section) -> Bool {
+  // The upgrade changes nothing else.
+  claim if made is none
+      and reopened.is_empty()
+      and identical(now.facts, was.facts)
+      and now.versions == was.versions {
+    result == explains_statements(made, was, now)
+  }
+
   explains_texts(made, was, now)
     and explains_facts(made, was, now)
     and explains_credits(made, reopened, was, now)
@@ -28,6 +36,13 @@ fn explains_texts(made: Edit?, was: Section, now: Section) -> Bool {
 }
 
 fn explains_facts(made: Edit?, was: Section, now: Section) -> Bool {
+  claim if made is some(new)
+      and now.last_edit > was.last_edit
+      and now.has_facts_after(was, new.change)
+      and now.has_origins_after(was, new) {
+    result
+  }
+
   keeps_the_rest = was.facts.all((number, fact) => {
     is_replaced = made is some(Edit { change: :fact(new), .. }) and new.replaces.has(number)
     kept = now.facts.get(number) else return is_replaced
@@ -52,6 +67,7 @@ fn explains_facts(made: Edit?, was: Section, now: Section) -> Bool {
 
 fn explains_credits(made: Edit?, reopened: [Reopened], was: Section, now: Section) -> Bool {
   claim if made is some(new) and reopened.is_empty() { result == now.has_credits_after(was, new) }
+  claim if made is none { result == now.has_credits_without(was, reopened) }
 
   now.facts.all((number, _) => Language.all.all(language => {
     if lists(reopened, language, number) { return credit(now, language, number) is none }
@@ -66,16 +82,29 @@ fn explains_credits(made: Edit?, reopened: [Reopened], was: Section, now: Sectio
 // A fact counts as withdrawn from a version, under that withdrawal's number, until it's credited
 // again.
 fn explains_withdrawn(reopened: [Reopened], was: Section, now: Section) -> Bool {
-  now.facts.all((number, fact) => Language.all.all(language => {
-    coverage = fact.coverage.at(language)
-    if lists(reopened, language, number) { return coverage == :withdrawn(now.last_withdrawal) }
-    if coverage is :included(_, _) { return true }
-    earlier = was.facts.get(number) else return coverage is :lacking
-    coverage == earlier.coverage.at(language)
+  claim result == now.has_losses_after(was, reopened)
+
+  now.facts.all((number, _) => Language.all.all(language => {
+    if lists(reopened, language, number) {
+      return loss(now, language, number) == now.last_withdrawal
+    }
+
+    credit(now, language, number) is not none
+      or loss(now, language, number) == loss(was, language, number)
   }))
 }
 
+// The withdrawal by which a version lacks a fact.
+fn loss(section: Section, language: Language, number: Int) -> Int? {
+  claim result == sections.withdrawn_by(section.facts, language, number)
+
+  fact = try section.facts.get(number)
+  if fact.coverage.at(language) is :withdrawn(withdrawal) { withdrawal } else { none }
+}
+
 fn lists(reopened: [Reopened], language: Language, number: Int) -> Bool {
+  claim result == sections.is_reopened(reopened, language, number)
+
   reopened.any(version => version.language == language and version.facts.has(number))
 }
 
@@ -147,9 +176,14 @@ pub fn reopens_just_the_copies(
   sources: Sources,
   was: Section,
 ) -> Bool {
+  claim result == (was.may_lose(made) and was.reopens(made, sources, reopened))
+
   fits = made.base == (was.versions.at(made.language)?.revision else 0)
     and not made.facts.is_empty()
-    and made.facts.all(number => source(was, sources, made.language, number) is not none)
+    and made.facts.all(
+      number => credit(was, made.language, number) is not none
+        and was.facts[number].origin != made.language
+    )
 
   names_no_other = reopened.all(version => version.facts.all(number => made.facts.has(number)))
   fits and names_no_other and made.facts.all(number => Language.all.all(language => {
@@ -160,6 +194,13 @@ pub fn reopens_just_the_copies(
 
 // The language that a version has a fact from, if it has it by a translation.
 fn source(section: Section, sources: Sources, language: Language, number: Int) -> Language? {
+  claim result
+    == if section.facts.get(number) is some(fact) {
+      fact.source_of(language, sources)
+    } else {
+      none
+    }
+
   since = try credit(section, language, number)
   if section.facts[number].origin == language { none } else { sources.get(since) }
 }

@@ -4,17 +4,19 @@ part of sections
 // Whether `statements` agrees with `facts`. This can't be a claim on the type, since the first
 // release's sections are read without their statements.
 pub spec fn Section.is_consistent(self) -> Bool {
-  @states_what_it_includes()
+  @states_what_it_took_in()
     and @states_only_past_facts()
     and @links_only_to_replaced_facts()
     and @accounts_for_replaced_facts()
 }
 
-spec fn Section.states_what_it_includes(self) -> Bool {
+// A withdrawn fact is still in the text.
+spec fn Section.states_what_it_took_in(self) -> Bool {
   every language: Language {
     every number: Int {
       if @facts.has(number) {
-        @statements.states(language, number) == @includes(language, number)
+        @statements.states(language, number)
+          == (@includes(language, number) or @has_lost(language, number))
       }
     }
   }
@@ -67,6 +69,7 @@ pub spec fn Section.results_from(self, was: Section, new: Edit) -> Bool {
     and was.permits(new)
     and @has_facts_after(was, new.change)
     and @has_credits_after(was, new)
+    and @has_losses_after(was, [])
     and @statements.has_recorded(was.statements, @last_edit, new.language, new.change)
 }
 
@@ -82,7 +85,17 @@ spec fn Section.permits(self, new: Edit) -> Bool {
   }
 }
 
-spec fn Section.has_facts_after(self, was: Section, change: Change) -> Bool {
+pub spec fn Section.has_origins_after(self, was: Section, new: Edit) -> Bool {
+  every number, fact in @facts {
+    if was.facts.get(number) is some(earlier) {
+      fact.summary == earlier.summary and fact.origin == earlier.origin
+    } else {
+      new.change is :fact(added) and fact.summary == added.summary and fact.origin == new.language
+    }
+  }
+}
+
+pub spec fn Section.has_facts_after(self, was: Section, change: Change) -> Bool {
   every number: Int {
     @facts.has(number)
       == if number == @last_edit {
@@ -108,6 +121,41 @@ pub spec fn Section.has_credits_after(self, was: Section, new: Edit) -> Bool {
   }
 }
 
+pub spec fn Section.has_credits_without(self, was: Section, reopened: [Reopened]) -> Bool {
+  opaque
+
+  every language: Language {
+    every number: Int {
+      if @facts.has(number) {
+        credited_since(@facts, language, number)
+          == if is_reopened(reopened, language, number) {
+            none
+          } else {
+            credited_since(was.facts, language, number)
+          }
+      }
+    }
+  }
+}
+
+// Just what's reopened is newly withdrawn, and it stays so until its version is credited again.
+pub spec fn Section.has_losses_after(self, was: Section, reopened: [Reopened]) -> Bool {
+  opaque
+
+  every language: Language {
+    every number: Int {
+      if @facts.has(number) {
+        if is_reopened(reopened, language, number) {
+          withdrawn_by(@facts, language, number) == @last_withdrawal
+        } else {
+          @includes(language, number)
+            or withdrawn_by(@facts, language, number) == withdrawn_by(was.facts, language, number)
+        }
+      }
+    }
+  }
+}
+
 proof fn edit_keeps_consistency(was: Section, now: Section, new: Edit) {
   require was.is_consistent() and now.results_from(was, new)
   claim now.is_consistent()
@@ -118,7 +166,7 @@ proof fn edit_keeps_consistency(was: Section, now: Section, new: Edit) {
     prove was.includes(was.facts[number].origin, number)
   }
 
-  prove now.states_what_it_includes() by { cases new.change }
+  prove now.states_what_it_took_in() by { cases new.change }
   prove now.states_only_past_facts() by { cases new.change }
   prove now.links_only_to_replaced_facts() by { cases new.change }
   prove every number: Int {

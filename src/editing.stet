@@ -4,9 +4,12 @@ import json { Json }
 import server/http { Created, Reply, Request, Response, SignedIn }
 import server/verbs { Verbs }
 import ./access { Rights }
+import ./audit
 import ./languages { Language }
 import ./sections { Edit, NewFact, Refusal, Reopened, Section, Translation, Withdrawal }
-import ./state { database, SavedEdit, SavedReconciliation, SavedWithdrawal, State }
+import ./state {
+  database, SavedEdit, SavedReconciliation, SavedWithdrawal, State, edit_keeps_validity,
+}
 import ./texts { NewLine, NewProse, SectionName }
 
 pub fn add_routes(edit router: http.Router<Text>) {
@@ -99,6 +102,10 @@ inline fn apply_and_report(edit section: Section, new: Edit) -> Outcome {
     every number in result.dropped { not section.facts.has(number) }
   }
 
+  // The store will accept it, along with its record.
+  claim if succeeds { audit.explains(new, [], old section, section) }
+  claim if succeeds { section.continues(old section, new) }
+
   stated = section.statements.stated_by(new.language)
   section.apply(new)
   Outcome {
@@ -125,6 +132,7 @@ fn make_edit(
     if not state.pharmacies.has(pharmacy) { fail error.not_found() }
     if not is_allowed(form, state.rights(tx.user_id, tx.role), pharmacy) { fail error.forbidden() }
 
+    spec before = state
     new = to_edit(form, state, pharmacy, section)
     var row = state.sections.get((pharmacy, section)) else Section()
     outcome = apply_and_report(edit row, new) catch refusal { fail to_error(refusal) }
@@ -135,6 +143,7 @@ fn make_edit(
       at: tx.now,
     })
 
+    proof edit_keeps_validity(before, state, pharmacy, section)
     Created(outcome).respond()
   })
 }

@@ -46,12 +46,13 @@ pub spec fn still_states(history: [Edit], until: Int, language: Language, number
     and not has_corrected(history, until, language, number)
 }
 
-// A version lacks just the standing facts that it has never taken in.
+// A version lacks just the standing facts that it has never taken in, or has lost by a withdrawal.
 pub proof fn lacking_is_exact(section: Section, history: [Edit], language: Language, number: Int) {
   require section.follows(history)
   claim section.lacking(language).has(number)
     == (stands(history, section.last_edit, number)
-      and not has_taken_in(history, section.last_edit, language, number))
+      and (not has_taken_in(history, section.last_edit, language, number)
+        or section.has_lost(language, number)))
 }
 
 // The very text that a translator read had each fact that they're credited with (rule 4).
@@ -134,10 +135,23 @@ pub spec fn Section.follows(self, history: [Edit]) -> Bool {
     and 0 <= @last_edit <= history.size
     and @has_facts_of(history)
     and @has_credits_of(history)
+    and @has_credit_dates_of(history)
     and @has_statements_of(history)
     and @has_links_of(history)
     and @has_nothing_replaced_in(history)
     and takes_in_only_past_facts(history, @last_edit)
+}
+
+// Whether the section follows each history that `was` does, and that has this edit next.
+pub spec fn Section.continues(self, was: Section, new: Edit) -> Bool {
+  opaque
+
+  @last_edit == was.last_edit + 1
+    and (not @facts.is_empty()
+      or (was.facts.is_empty() and was.versions.at(new.language) is not none))
+    and every history: List<Edit> {
+      if was.follows(history) and edit_at(history, @last_edit) == new { @follows(history) }
+    }
 }
 
 spec fn Section.has_facts_of(self, history: [Edit]) -> Bool {
@@ -147,10 +161,21 @@ spec fn Section.has_facts_of(self, history: [Edit]) -> Bool {
 spec fn Section.has_credits_of(self, history: [Edit]) -> Bool {
   every language: Language {
     every number: Int {
+      if @facts.has(number) {
+        has_taken_in(history, @last_edit, language, number)
+          == (@includes(language, number) or @has_lost(language, number))
+      }
+    }
+  }
+}
+
+spec fn Section.has_credit_dates_of(self, history: [Edit]) -> Bool {
+  every language: Language {
+    every number: Int {
       every until: Int {
-        if @facts.has(number) and until <= @last_edit {
+        if credited_since(@facts, language, number) is some(since)
+            and since <= until <= @last_edit {
           has_taken_in(history, until, language, number)
-            == (credited_since(@facts, language, number) is some(since) and since <= until)
         }
       }
     }
@@ -240,6 +265,7 @@ proof fn edit_follows_history(was: Section, now: Section, new: Edit, history: [E
   }
 
   prove now.has_credits_of(history)
+  prove now.has_credit_dates_of(history)
   prove now.has_nothing_replaced_in(history)
   prove if new.change is :fact(fact) {
     every earlier: Int {

@@ -245,6 +245,8 @@ pub fn Section.reconcile(edit self, compatible: [Int]) {
 
   // Only conflicts change: no text, no revision, no fact, and nothing that a version still states.
   claim @last_edit == old @last_edit and @versions == old @versions
+  claim @last_withdrawal == old @last_withdrawal
+  claim @has_credits_without(old self, []) and @has_losses_after(old self, [])
   claim identical(@statements, old @statements)
   claim @facts.keys() == (old @facts).keys()
   claim every number, fact in @facts {
@@ -328,6 +330,11 @@ pub fn Section.apply(edit self, new: Edit) {
     }
   }
 
+  // Whatever its kind, an edit leaves each fact with the summary and the origin that it began with.
+  claim if succeeds {
+    @has_facts_after(old self, new.change) and @has_origins_after(old self, new)
+  }
+
   // No other fact appears, and no other kind of edit ends one.
   claim every number, _ in @facts { number == @last_edit or (old @facts).has(number) }
   claim if new.change is not :fact(_) {
@@ -398,6 +405,10 @@ pub fn Section.apply(edit self, new: Edit) {
 
   // Whatever its kind, an edit credits just what it takes in.
   claim if succeeds { @has_credits_after(old self, new) }
+
+  // It withdraws nothing, and what was withdrawn stays so unless it's translated again.
+  claim @last_withdrawal == old @last_withdrawal
+  claim if succeeds { @has_losses_after(old self, []) }
 
   // Its version then states what it took in, and no longer what that replaces.
   claim if succeeds and (old self).is_consistent() { @results_from(old self, new) }
@@ -494,6 +505,14 @@ fn translate(
     }
   }
 
+  claim every language: Language {
+    every number: Int {
+      if credited_since(facts, language, number) is none {
+        withdrawn_by(facts, language, number) == withdrawn_by(old facts, language, number)
+      }
+    }
+  }
+
   if translation.facts.is_empty() { fail Refusal.no_facts }
   for number in translation.facts {
     fact = facts.get(number) else fail Refusal.not_standing
@@ -512,6 +531,14 @@ fn translate(
           } else {
             credited_since(old facts, language, other)
           }
+      }
+    }
+
+    invariant every language: Language {
+      every other: Int {
+        if credited_since(facts, language, other) is none {
+          withdrawn_by(facts, language, other) == withdrawn_by(old facts, language, other)
+        }
       }
     }
 

@@ -53,6 +53,13 @@ pub fn State.rights(self, member: Str, role: Int) -> Rights {
 // Finds where each version of a stored section last took these facts from. Every release has kept
 // that in the history, so older data needs no upgrade.
 pub fn State.sources(self, pharmacy: Str, name: Str, section: Section, facts: [Int]) -> Sources {
+  claim section.translations_of(facts).all(revision => result.has(revision))
+  claim every revision, source in result {
+    @history.row((pharmacy, name, revision)) is some(saved)
+      and saved.content.change is :translation(translation)
+      and translation.source == source
+  }
+
   var sources = Sources()
   for revision in section.translations_of(facts) {
     change = @history.read((pharmacy, name, revision), saved => saved.content.change)
@@ -78,15 +85,40 @@ spec fn State.has_history(self, pharmacy: Text, name: Text, edits: [Edit]) -> Bo
 // Every section is what its stored history makes it, so all that history.stet proves is true of it.
 spec fn State.is_valid(self) -> Bool {
   every pharmacy: Text {
-    every name: Text {
-      every edits: List<Edit> {
-        if @sections.row((pharmacy, name)) is some(section)
-            and @has_history(pharmacy, name, edits) {
-          section.follows(edits) and not section.facts.is_empty()
-        }
-      }
+    every name: Text { @is_valid_at(pharmacy, name) }
+  }
+}
+
+spec fn State.is_valid_at(self, pharmacy: Text, name: Text) -> Bool {
+  every edits: List<Edit> {
+    if @sections.row((pharmacy, name)) is some(section) and @has_history(pharmacy, name, edits) {
+      section.follows(edits) and not section.facts.is_empty()
     }
   }
+}
+
+// Whether `before` is the same, but for one section and for rows that were added to the history.
+spec fn State.extends(self, before: State, pharmacy: Text, name: Text) -> Bool {
+  @sections.differs_only_at(before.sections, (pharmacy, name)) and every key: (Text, Text, Int) {
+    if before.history.row(key) is some(saved) { identical(@history.row(key), some(saved)) }
+  }
+}
+
+pub proof fn edit_keeps_validity(before: State, after: State, pharmacy: Text, name: Text) {
+  require after.extends(before, pharmacy, name)
+  require after.sections.row((pharmacy, name)) is some(now)
+    and after.history.row((pharmacy, name, now.last_edit)) is some(saved)
+    and now.continues(before.sections.row((pharmacy, name)) else Section(), saved.content)
+  claim if before.is_valid() { after.is_valid() }
+
+  was = before.sections.row((pharmacy, name)) else Section()
+  prove every edits: List<Edit> {
+    if before.is_valid() and after.has_history(pharmacy, name, edits) { was.follows(edits) }
+  } by {
+    prove before.has_history(pharmacy, name, edits) and before.is_valid_at(pharmacy, name)
+  }
+
+  prove if before.is_valid() { after.is_valid_at(pharmacy, name) }
 }
 
 pub proof fn new_state_is_valid() { claim State {}.is_valid() }
