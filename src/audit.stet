@@ -43,6 +43,8 @@ fn explains_facts(made: Edit?, was: Section, now: Section) -> Bool {
     result
   }
 
+  claim if made is none and sections.has_same_facts(now.facts, was.facts) { result }
+
   keeps_the_rest = was.facts.all((number, fact) => {
     is_replaced = made is some(Edit { change: :fact(new), .. }) and new.replaces.has(number)
     kept = now.facts.get(number) else return is_replaced

@@ -7,9 +7,7 @@ import ./access { Rights }
 import ./audit
 import ./languages { Language }
 import ./sections { Edit, NewFact, Refusal, Reopened, Section, Translation, Withdrawal }
-import ./state {
-  database, SavedEdit, SavedReconciliation, SavedWithdrawal, State, edit_keeps_validity,
-}
+import ./state { database, SavedEdit, SavedReconciliation, SavedWithdrawal, State }
 import ./texts { NewLine, NewProse, SectionName }
 
 pub fn add_routes(edit router: http.Router<Text>) {
@@ -104,7 +102,13 @@ inline fn apply_and_report(edit section: Section, new: Edit) -> Outcome {
 
   // The store will accept it, along with its record.
   claim if succeeds { audit.explains(new, [], old section, section) }
-  claim if succeeds { section.continues(old section, new) }
+  claim if succeeds {
+    section.continues(old section, new) and section.is_credited_for(old section, new)
+  }
+
+  claim if succeeds and new.change is not :fact(_) {
+    state.decided_by_staff(section) == state.decided_by_staff(old section)
+  }
 
   stated = section.statements.stated_by(new.language)
   section.apply(new)
@@ -132,18 +136,15 @@ fn make_edit(
     if not state.pharmacies.has(pharmacy) { fail error.not_found() }
     if not is_allowed(form, state.rights(tx.user_id, tx.role), pharmacy) { fail error.forbidden() }
 
-    spec before = state
     new = to_edit(form, state, pharmacy, section)
     var row = state.sections.get((pharmacy, section)) else Section()
     outcome = apply_and_report(edit row, new) catch refusal { fail to_error(refusal) }
-    state.sections.put((pharmacy, section), row)
-    state.history.insert((pharmacy, section, outcome.revision), SavedEdit {
+    state.save_edit(pharmacy, section, row, SavedEdit {
       content: new,
       author: tx.user_id,
       at: tx.now,
     })
 
-    proof edit_keeps_validity(before, state, pharmacy, section)
     Created(outcome).respond()
   })
 }
@@ -200,15 +201,15 @@ fn withdraw(
       fail error.conflict("A withdrawal has to name at least one fact.", code: "{refusal}")
     }
 
-    state.withdrawals.insert((pharmacy, section, row.last_withdrawal), SavedWithdrawal {
+    saved = SavedWithdrawal {
       content: new,
       reopened,
       after: row.last_edit,
       author: tx.user_id,
       at: tx.now,
-    })
+    }
 
-    state.sections.put((pharmacy, section), row)
+    state.save_withdrawal(pharmacy, section, row, saved)
     Created(WithdrawalOutcome { reopened }).respond()
   })
 }

@@ -136,7 +136,8 @@ pub spec fn has_reopened(
   }
 }
 
-spec fn has_same_facts(facts: Map<Int, Fact>, was: Map<Int, Fact>) -> Bool {
+// Whether nothing but their coverage differs.
+pub spec fn has_same_facts(facts: Map<Int, Fact>, was: Map<Int, Fact>) -> Bool {
   (every number: Int { facts.has(number) == was.has(number) })
     and every number, fact in facts { fact == Fact { ..was[number], coverage: fact.coverage } }
 }
@@ -171,7 +172,7 @@ pub fn Section.withdraw(edit self, new: Withdrawal, sources: Sources) -> List<Re
   // states.
   claim @last_edit == old @last_edit and @versions == old @versions
   claim identical(@statements, old @statements)
-  claim @facts.keys() == (old @facts).keys()
+  claim @facts.keys() == (old @facts).keys() and has_same_facts(@facts, old @facts)
   claim every earlier: Int {
     every later: Int {
       @in_conflict(earlier, later) == (old self).in_conflict(earlier, later)
@@ -183,11 +184,21 @@ pub fn Section.withdraw(edit self, new: Withdrawal, sources: Sources) -> List<Re
     if (old self).follows(history) { @follows(history) }
   }
 
+  claim if succeeds { @is_reopened_by(old self, new, sources, result) }
+
   if new.base != @revision(new.language) { fail Refusal.stale_base }
   if new.facts.is_empty() { fail Refusal.no_facts }
   if not new.facts.all(number => @facts.has(number)) { fail Refusal.not_standing }
   if new.facts.any(number => @facts[number].translation_into(new.language) is none) {
     fail Refusal.not_translated
+  }
+
+  prove @is_covered_by(sources, new.facts) by {
+    prove every number in new.facts {
+      every language: Language {
+        if @facts[number].translation_into(language) is some(revision) { sources.has(revision) }
+      }
+    }
   }
 
   reopened = @copies_of(new, sources)

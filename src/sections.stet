@@ -10,7 +10,7 @@ import ./languages { Language, PerLanguage, per_language }
 import ./statements { Statements }
 import ./texts { Line, Prose }
 
-part consistency, history, reopening
+part consistency, history, lineage, reopening
 
 pub const max_standing_facts = 200
 
@@ -112,6 +112,9 @@ pub Section is store.Row
 pub fn Section.new() -> Section {
   claim result.is_consistent()
   claim every history: List<Edit> { result.follows(history) }
+  claim every history: List<Edit> {
+    every withdrawals: List<Withdrawal> { result.traces(history, withdrawals) }
+  }
 
   Section {}
 }
@@ -257,6 +260,12 @@ pub fn Section.reconcile(edit self, compatible: [Int]) {
     if (old self).follows(history) { @follows(history) }
   }
 
+  claim every history: List<Edit> {
+    every withdrawals: List<Withdrawal> {
+      if (old self).traces(history, withdrawals) { @traces(history, withdrawals) }
+    }
+  }
+
   if not compatible.all(number => @facts.has(number)) { fail Refusal.not_standing }
   if not compatible.any(later => @conflicts_of(later).any(earlier => compatible.has(earlier))) {
     fail Refusal.no_conflict
@@ -338,7 +347,7 @@ pub fn Section.apply(edit self, new: Edit) {
   // No other fact appears, and no other kind of edit ends one.
   claim every number, _ in @facts { number == @last_edit or (old @facts).has(number) }
   claim if new.change is not :fact(_) {
-    every number: Int { @facts.has(number) == (old @facts).has(number) }
+    @facts.keys() == (old @facts).keys() and has_same_facts(@facts, old @facts)
   }
 
   // A new fact is in conflict with just the standing facts that its author's version lacked.
@@ -426,6 +435,8 @@ pub fn Section.apply(edit self, new: Edit) {
     edit_follows_history(old self, self, new, history)
   }
 
+  claim if succeeds { @is_credited_for(old self, new) }
+
   if new.base != @revision(new.language) { fail Refusal.stale_base }
   number = @last_edit + 1
   match new.change {
@@ -487,6 +498,7 @@ fn translate(
         and fact.was_in(translation.source, translation.source_revision)
     })
 
+  claim facts.keys() == (old facts).keys()
   claim every number: Int { facts.has(number) == (old facts).has(number) }
   claim every number, fact in facts {
     fact == Fact { ..(old facts)[number], coverage: fact.coverage }

@@ -3,8 +3,10 @@ import server/saved_state { Tx }
 import server/store
 import ./access { Assignment, Rights }
 import ./audit
-import ./sections { Edit, Reopened, Section, Sources, Withdrawal, edit_at }
+import ./sections { Edit, Reopened, Section, Sources, Withdrawal, edit_at, withdrawal_at }
 import ./texts { Line }
+
+part validity
 
 // A pharmacy's name and address are the same in every language.
 pub data Pharmacy { name: Line, address: Line }
@@ -54,11 +56,7 @@ pub fn State.rights(self, member: Str, role: Int) -> Rights {
 // that in the history, so older data needs no upgrade.
 pub fn State.sources(self, pharmacy: Str, name: Str, section: Section, facts: [Int]) -> Sources {
   claim section.translations_of(facts).all(revision => result.has(revision))
-  claim every revision, source in result {
-    @history.row((pharmacy, name, revision)) is some(saved)
-      and saved.content.change is :translation(translation)
-      and translation.source == source
-  }
+  claim @has_sources(pharmacy, name, result)
 
   var sources = Sources()
   for revision in section.translations_of(facts) {
@@ -70,61 +68,55 @@ pub fn State.sources(self, pharmacy: Str, name: Str, section: Section, facts: [I
   sources
 }
 
+// Saves a section along with its latest edit.
+pub inline fn State.save_edit(
+  edit self,
+  pharmacy: Str,
+  name: Str,
+  take section: Section,
+  take saved: SavedEdit,
+) {
+  spec was = (old @sections).row((pharmacy, name)) else Section()
+  claim if (old self).is_valid()
+      and (old section).continues(was, (old saved).content)
+      and (old section).is_credited_for(was, (old saved).content) {
+    @is_valid()
+  } by {
+    edit_keeps_validity(old self, self, pharmacy, name)
+  }
+
+  @history.insert((pharmacy, name, section.last_edit), saved)
+  @sections.put((pharmacy, name), section)
+}
+
+// Saves a section along with its latest withdrawal.
+pub inline fn State.save_withdrawal(
+  edit self,
+  pharmacy: Str,
+  name: Str,
+  take section: Section,
+  take saved: SavedWithdrawal,
+) {
+  claim every sources: Sources {
+    if (old self).is_valid()
+        and (old self).has_sources(pharmacy, name, sources)
+        and (old @sections).row((pharmacy, name)) is some(was)
+        and (old section).is_reopened_by(was, (old saved).content, sources, (old saved).reopened) {
+      @is_valid()
+    }
+  } by {
+    withdrawal_keeps_validity(old self, self, pharmacy, name, sources)
+  }
+
+  @withdrawals.insert((pharmacy, name, section.last_withdrawal), saved)
+  @sections.put((pharmacy, name), section)
+}
+
 // The library calls this as the member who was removed.
 pub fn State.remove_member(edit self, edit tx: Tx, _member: Str) { @assignments.remove(tx.user_id) }
 
-// Whether `edits` has each edit that's on record for a section, in its place.
-spec fn State.has_history(self, pharmacy: Text, name: Text, edits: [Edit]) -> Bool {
-  every revision: Int {
-    if revision >= 1 and @history.row((pharmacy, name, revision)) is some(saved) {
-      edit_at(edits, revision) == saved.content
-    }
-  }
-}
-
-// Every section is what its stored history makes it, so all that history.stet proves is true of it.
-spec fn State.is_valid(self) -> Bool {
-  every pharmacy: Text {
-    every name: Text { @is_valid_at(pharmacy, name) }
-  }
-}
-
-spec fn State.is_valid_at(self, pharmacy: Text, name: Text) -> Bool {
-  every edits: List<Edit> {
-    if @sections.row((pharmacy, name)) is some(section) and @has_history(pharmacy, name, edits) {
-      section.follows(edits) and not section.facts.is_empty()
-    }
-  }
-}
-
-// Whether `before` is the same, but for one section and for rows that were added to the history.
-spec fn State.extends(self, before: State, pharmacy: Text, name: Text) -> Bool {
-  @sections.differs_only_at(before.sections, (pharmacy, name)) and every key: (Text, Text, Int) {
-    if before.history.row(key) is some(saved) { identical(@history.row(key), some(saved)) }
-  }
-}
-
-pub proof fn edit_keeps_validity(before: State, after: State, pharmacy: Text, name: Text) {
-  require after.extends(before, pharmacy, name)
-  require after.sections.row((pharmacy, name)) is some(now)
-    and after.history.row((pharmacy, name, now.last_edit)) is some(saved)
-    and now.continues(before.sections.row((pharmacy, name)) else Section(), saved.content)
-  claim if before.is_valid() { after.is_valid() }
-
-  was = before.sections.row((pharmacy, name)) else Section()
-  prove every edits: List<Edit> {
-    if before.is_valid() and after.has_history(pharmacy, name, edits) { was.follows(edits) }
-  } by {
-    prove before.has_history(pharmacy, name, edits) and before.is_valid_at(pharmacy, name)
-  }
-
-  prove if before.is_valid() { after.is_valid_at(pharmacy, name) }
-}
-
-pub proof fn new_state_is_valid() { claim State {}.is_valid() }
-
 // What only staff may change about a section: its standing facts, and their conflicts.
-fn decided_by_staff(section: Section?) -> List<(Int, Text, List<Int>)> {
+pub fn decided_by_staff(section: Section?) -> List<(Int, Text, List<Int>)> {
   found = section else return []
   found.facts.map((number, fact) => (number, fact.summary, fact.unaware_of))
 }

@@ -60,6 +60,7 @@ spec fn Task.is_right(self, section: Section, language: Language, reads: [Langua
     and @text == section.versions.at(language)?.text
     and @has_all_that_is_lacking(section)
     and @says_what_to_drop(section)
+    and @says_what_was_withdrawn(section)
     and @has_readable_source(section, reads)
 }
 
@@ -70,6 +71,12 @@ spec fn Task.has_all_that_is_lacking(self, section: Section) -> Bool {
 spec fn Task.says_what_to_drop(self, section: Section) -> Bool {
   every lacked in @lacks {
     lacked.outdated == section.statements.outdated(@language, lacked.fact)
+  }
+}
+
+spec fn Task.says_what_was_withdrawn(self, section: Section) -> Bool {
+  every lacked in @lacks {
+    (lacked.withdrawal is not none) == section.has_lost(@language, lacked.fact)
   }
 }
 
