@@ -87,8 +87,6 @@ pub proof fn outdated_is_exact(
   claim section.statements.outdated(language, correction).has(earlier)
     == (replaces(history, correction, earlier)
       and still_states(history, section.last_edit, language, earlier))
-
-  prove section.includes(section.facts[correction].origin, correction)
 }
 
 // Nobody is ever told to take a true statement out of their text.

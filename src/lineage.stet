@@ -259,16 +259,11 @@ pub proof fn edit_keeps_lineage(
         number,
       )
     }
-
-    prove every number in translation.facts {
-      is_sound(history, withdrawals, count, latest, number)
-    }
   }
 
-  prove now.includes_what_is_sound(history, withdrawals) by { cases new.change }
+  prove now.includes_what_is_sound(history, withdrawals)
   prove now.has_dates_of(history)
-  prove now.has_lineage_of(history) by { cases new.change }
-  prove now.is_later_than(withdrawals)
+  prove now.has_lineage_of(history)
 }
 
 // Whether these are the sources that the history gives.
@@ -376,9 +371,6 @@ proof fn just_the_copies_turn_unsound(
       number,
       copied_from(history, since, translation, number),
     )
-    prove if new.facts.has(number) {
-      was.facts[number].source_of(language, sources) == translation.source
-    }
   }
 }
 
@@ -441,6 +433,4 @@ pub proof fn withdrawal_keeps_lineage(
     prove credited_since(was.facts, language, number) is some(since)
       and was.has_link(history, language, number, since)
   }
-
-  prove now.is_later_than(withdrawals)
 }

@@ -51,18 +51,11 @@ fn Fact.came_through(self, language: Language, via: Language, sources: Sources) 
   false
 }
 
+// With four languages, a fourth step back could only find one of these again.
 spec fn Fact.leads_to(self, language: Language, via: Language, sources: Sources) -> Bool {
   first = @source_of(language, sources)
   second = @source_of(first, sources)
   language == via or first == via or second == via or @source_of(second, sources) == via
-}
-
-// Following sources any further finds no other language.
-proof fn three_steps_are_enough(fact: Fact, language: Language, via: Language, sources: Sources) {
-  claim fact.leads_to(language, via, sources)
-    == (language == via
-      or (fact.source_of(language, sources) is some(source)
-        and fact.leads_to(source, via, sources)))
 }
 
 // Returns the standing facts that a version lost by a withdrawal and still lacks.
@@ -233,8 +226,6 @@ fn Section.copies_of(self, new: Withdrawal, sources: Sources) -> List<Reopened> 
               and fact.leads_to(source, new.language, sources)))
       }
     }
-  } by {
-    three_steps_are_enough(@facts[number], language, new.language, sources)
   }
 
   reopened

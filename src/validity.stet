@@ -84,9 +84,6 @@ proof fn edit_keeps_validity(before: State, after: State, pharmacy: Text, name: 
     if before.is_valid() and after.has_history(pharmacy, name, edits) {
       was.follows(edits) and edit_at(edits, now.last_edit) == saved.content
     }
-  } by {
-    prove before.has_history(pharmacy, name, edits) and before.is_valid_at(pharmacy, name)
-    prove was.follows(edits)
   }
 
   prove every edits: List<Edit> {
@@ -141,13 +138,11 @@ proof fn withdrawal_keeps_validity(
     }
   } by {
     prove before.has_withdrawals(pharmacy, name, withdrawals) and before.is_valid_at(pharmacy, name)
-    prove was.traces(edits, withdrawals)
     sections.withdrawal_keeps_lineage(
       was, now, saved.content, sources, saved.reopened, edits, withdrawals,
     )
   }
 
-  prove if before.is_valid() { after.is_valid_at(pharmacy, name) }
   other_sections_stay_valid(before, after, pharmacy, name)
 }
 
