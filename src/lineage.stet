@@ -299,7 +299,8 @@ pub spec fn Section.is_reopened_by(
     }
 }
 
-spec fn Section.is_covered_by(self, sources: Sources, facts: [Int]) -> Bool {
+// Whether `sources` has each translation by which a version has one of these facts.
+pub spec fn Section.is_covered_by(self, sources: Sources, facts: [Int]) -> Bool {
   every number in facts {
     every language: Language {
       if credited_since(@facts, language, number) is some(since)

@@ -135,9 +135,9 @@ pub spec fn has_same_facts(facts: Map<Int, Fact>, was: Map<Int, Fact>) -> Bool {
     and every number, fact in facts { fact == Fact { ..was[number], coverage: fact.coverage } }
 }
 
-// Makes the withdrawal, whose number is then `last_withdrawal`, or fails with a Refusal.
+// Makes the withdrawal, whose number is then `last_withdrawal`, or fails with a Refusal. `sources`
+// has to cover the translations of its facts.
 pub fn Section.withdraw(edit self, new: Withdrawal, sources: Sources) -> List<Reopened> {
-  require @translations_of(new.facts).all(revision => sources.has(revision))
   claim if fails { identical(self, old self) }
   claim succeeds == (old self).may_lose(new)
 
@@ -177,21 +177,15 @@ pub fn Section.withdraw(edit self, new: Withdrawal, sources: Sources) -> List<Re
     if (old self).follows(history) { @follows(history) }
   }
 
-  claim if succeeds { @is_reopened_by(old self, new, sources, result) }
+  claim if succeeds and (old self).is_covered_by(sources, new.facts) {
+    @is_reopened_by(old self, new, sources, result)
+  }
 
   if new.base != @revision(new.language) { fail Refusal.stale_base }
   if new.facts.is_empty() { fail Refusal.no_facts }
   if not new.facts.all(number => @facts.has(number)) { fail Refusal.not_standing }
   if new.facts.any(number => @facts[number].translation_into(new.language) is none) {
     fail Refusal.not_translated
-  }
-
-  prove @is_covered_by(sources, new.facts) by {
-    prove every number in new.facts {
-      every language: Language {
-        if @facts[number].translation_into(language) is some(revision) { sources.has(revision) }
-      }
-    }
   }
 
   reopened = @copies_of(new, sources)

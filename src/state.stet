@@ -55,7 +55,7 @@ pub fn State.rights(self, member: Str, role: Int) -> Rights {
 // Finds where each version of a stored section last took these facts from. Every release has kept
 // that in the history, so older data needs no upgrade.
 pub fn State.sources(self, pharmacy: Str, name: Str, section: Section, facts: [Int]) -> Sources {
-  claim section.translations_of(facts).all(revision => result.has(revision))
+  claim section.is_covered_by(result, facts)
   claim @has_sources(pharmacy, name, result)
 
   var sources = Sources()
