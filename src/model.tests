@@ -2,8 +2,9 @@
 // set of facts that it has taken in, and works everything else out from that history.
 import ./edits { make }
 import ./languages { Language, per_language }
-import ./sections { NewFact, Reopened, Section, Translation, Withdrawal }
+import ./sections { Change, Edit, NewFact, Reopened, Section, Translation, Withdrawal }
 import ./sources
+import ./state as store { SavedEdit, State }
 
 // `known` has each fact that the text has ever taken in, with the translations that it last came
 // through, by their revisions. `lacked` is what a new fact's version lacked at the time, and
@@ -120,6 +121,36 @@ pub fn Model.best_source(self, target: Language, reads: [Language]) -> Language?
 pub fn Model.revision(self, language: Language) -> Int {
   at = @revisions.find_last_where(revision => revision.language == language) else return 0
   at + 1
+}
+
+// Whether a text has all that its version includes, and states nothing that it has since dropped.
+fn Model.can_restore(self, revision: Int) -> Bool {
+  Revision { language, known, .. } = @revisions[revision - 1]
+  (past, stated) = (Model { revisions: copy @revisions[..revision] }, @still_stated(language))
+  @standing().all(fact => @is_sound(known, fact) or not @includes(language, fact))
+    and past.still_stated(language).all(fact => stated.has(fact))
+}
+
+// Returns a store with these revisions as the history of "access" in "chur". Their texts, bases and
+// source revisions are made up.
+fn Model.stored(self) -> State {
+  var stored = State {}
+  for at, revision in @revisions {
+    change: Change = if revision.source is some(source) {
+      facts = revision.known.keys().filter(fact => revision.known[fact].last() == at + 1)
+      :translation(Translation { source, source_revision: 0, facts })
+    } else if revision.is_fact {
+      :fact(NewFact { summary: "news", replaces: revision.replaces })
+    } else {
+      :wording
+    }
+
+    content = Edit { language: revision.language, base: 0, text: "text", change }
+    saved = SavedEdit { content, author: "ann", at: Moment.epoch() }
+    stored.history.insert(("chur", "access", at + 1), saved)
+  }
+
+  stored
 }
 
 pub fn Model.add_fact(edit self, language: Language, replaces: List<Int>) {
@@ -257,6 +288,16 @@ test "a section agrees with its whole history" (steps: Steps, reads: [Language; 
     take_step(edit section, edit model, step)
     expect_agreement(section, model, reads)
   }
+
+  expect_same_restorable(section, model)
+}
+
+fn expect_same_restorable(section: Section, model: Model) {
+  stored = model.stored()
+  for at, revision in model.revisions {
+    expect stored.can_restore("chur", "access", section, revision.language, at + 1)
+      == model.can_restore(at + 1)
+  }
 }
 
 fn expect_agreement(section: Section, model: Model, reads: [Language]) {
@@ -317,6 +358,8 @@ test "however translations are withdrawn and redone, a section agrees with its w
 
     expect_agreement(section, model, reads)
   }
+
+  expect_same_restorable(section, model)
 }
 
 // Few of those steps correct a fact twice. These do little else, and are never refused. A pick
@@ -376,6 +419,14 @@ test "however corrections fork and join, what's outdated and what may be replace
       }
     }
   }
+}
+
+test "however corrections fork and join, the texts that can be restored follow the history" (
+  steps: Corrections,
+) {
+  var (section, model) = shared_start()
+  for step in steps { _ = take_correction(edit section, edit model, step) }
+  expect_same_restorable(section, model)
 }
 
 // This doesn't ask the model what's outdated. Each text is kept as a list of the facts that it

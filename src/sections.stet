@@ -161,6 +161,11 @@ pub fn Section.lacking(self, language: Language) -> List<Int> {
   @facts.keys().filter(number => not @facts[number].is_in(language))
 }
 
+// Whether a version includes a standing fact that it last took in after this revision.
+pub fn Section.has_gained_since(self, language: Language, revision: Int) -> Bool {
+  @facts.any((_, fact) => fact.is_in(language) and not fact.was_in(language, revision))
+}
+
 // Returns the facts that a version still states and that no longer stand, in ascending order.
 pub fn Section.outdated_in(self, language: Language) -> List<Int> {
   claim every number: Int {

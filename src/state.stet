@@ -3,10 +3,11 @@ import server/saved_state { Tx }
 import server/store
 import ./access { Assignment, Rights }
 import ./audit
+import ./languages { Language }
 import ./sections { Edit, Reopened, Section, Sources, Withdrawal, edit_at, withdrawal_at }
 import ./texts { Line }
 
-part validity
+part restoring, validity
 
 // A pharmacy's name and address are the same in every language.
 pub data Pharmacy { name: Line, address: Line }
