@@ -121,7 +121,7 @@ fn credit(section: Section, language: Language, number: Int) -> Int? {
 fn declares(made: Edit, revision: Int, number: Int) -> Bool {
   match made.change {
     :fact(_) => number == revision
-    :wording => false
+    :wording | :restore(_) => false
     :translation(translation) => translation.facts.has(number)
   }
 }

@@ -54,7 +54,7 @@ spec fn Section.accounts_for_replaced_facts(self) -> Bool {
 pub spec fn Change.takes_in(self, revision: Int, number: Int) -> Bool {
   match self {
     :fact(_) => number == revision
-    :wording => false
+    :wording | :restore(_) => false
     :translation(translation) => translation.facts.has(number)
   }
 }
@@ -78,7 +78,7 @@ spec fn Section.permits(self, new: Edit) -> Bool {
     :fact(fact) => every number in fact.replaces {
       @facts.has(number) or @statements.states(new.language, number)
     }
-    :wording => true
+    :wording | :restore(_) => true
     :translation(translation) => every number in translation.facts {
       @lacks(new.language, number) and @source_has(translation, number)
     }

@@ -6,7 +6,7 @@ import server/verbs { Verbs }
 import ./access { Rights }
 import ./audit
 import ./languages { Language }
-import ./sections { Edit, NewFact, Refusal, Reopened, Section, Translation, Withdrawal }
+import ./sections { Edit, NewFact, Refusal, Reopened, Restore, Section, Translation, Withdrawal }
 import ./state { database, SavedEdit, SavedReconciliation, SavedWithdrawal, State }
 import ./texts { NewLine, NewProse, SectionName }
 
@@ -24,7 +24,12 @@ type FactNumbers = List<Int>
   where it.size <= sections.max_standing_facts and Set.of(it).size == it.size,
     "must have at most 200 facts, and none twice"
 
-type EditForm = fact(FactForm) | wording(WordingForm) | translation(TranslationForm)
+type EditForm =
+  | fact(FactForm)
+  | wording(WordingForm)
+  | translation(TranslationForm)
+  | restore(RestoreForm)
+
 EditForm is Json { tag = :member("kind") }
 
 data FactForm {
@@ -45,15 +50,18 @@ data TranslationForm {
   facts: FactNumbers,
 }
 
+data RestoreForm { language: Language, base: Int, from_revision: Int }
+
 fn is_allowed(form: EditForm, rights: Rights, pharmacy: Str) -> Bool {
   match form {
     :fact(_) => rights.decides_facts(pharmacy)
     :wording(wording) => rights.may_write(pharmacy, wording.language)
     :translation(translation) => rights.may_write(pharmacy, translation.language)
+    :restore(restore) => rights.may_write(pharmacy, restore.language)
   }
 }
 
-fn to_edit(form: EditForm, state: State, pharmacy: Str, section: Str) -> Edit {
+fn to_edit(form: EditForm, state: State, pharmacy: Str, section: Str, row: Section) -> Edit {
   match form {
     :fact(FactForm { language, base, text, summary, replaces }) => {
       Edit { language, base, text, change: :fact(NewFact { summary, replaces }) }
@@ -70,6 +78,24 @@ fn to_edit(form: EditForm, state: State, pharmacy: Str, section: Str) -> Edit {
 
       translation = Translation { source: source.content.language, source_revision, facts }
       Edit { language, base, text, change: :translation(translation) }
+    }
+    :restore(RestoreForm { language, base, from_revision }) => {
+      // The section would refuse this too, but it has to come before the other refusals.
+      if base != row.revision(language) { fail to_error(:stale_base) }
+
+      earlier = state.history.get((pharmacy, section, from_revision))?.content
+      if earlier is not some(Edit { language: written_in, text, .. }) or written_in != language {
+        fail error.conflict("This version has no such revision.", code: "unknown_revision")
+      }
+
+      if not state.can_restore(pharmacy, section, row, language, from_revision) {
+        fail error.conflict(
+          "That text lacks a fact that this version includes, or states one that it has dropped.",
+          code: "facts_changed",
+        )
+      }
+
+      Edit { language, base, text, change: :restore(Restore { from_revision }) }
     }
   }
 }
@@ -136,8 +162,8 @@ fn make_edit(
     if not state.pharmacies.has(pharmacy) { fail error.not_found() }
     if not is_allowed(form, state.rights(tx.user_id, tx.role), pharmacy) { fail error.forbidden() }
 
-    new = to_edit(form, state, pharmacy, section)
     var row = state.sections.get((pharmacy, section)) else Section()
+    new = to_edit(form, state, pharmacy, section, row)
     outcome = apply_and_report(edit row, new) catch refusal { fail to_error(refusal) }
     state.save_edit(pharmacy, section, row, SavedEdit {
       content: new,

@@ -1,7 +1,7 @@
 import json
 import tasks
 import server/scenarios { anonymous }
-import ./scenes { assign, fact, translation, with_directory, wording }
+import ./scenes { assign, fact, restore, translation, with_directory, wording }
 
 with scenarios
 
@@ -48,7 +48,7 @@ test "each caller may make just their own kinds of edit, in their own languages"
     elsewhere = json.object().put("pharmacies", [scenes.add_pharmacy(chur.admin, "Capricorn")])
     expect assign(chur.admin, neighbor, elsewhere.put("writes", ["rm"]).finish()).status() == 200
 
-    // Whether they may state a fact, and whether they may reword and translate.
+    // Whether they may state a fact, and whether they may reword, translate and restore.
     callers = [
       (chur.admin, true, true),
       (chur.staff, true, true),
@@ -62,6 +62,7 @@ test "each caller may make just their own kinds of edit, in their own languages"
         (fact(language, 1, "Lift"), may_state),
         (wording(language, 1), may_write),
         (translation(language, 1, 2, [2]), may_write),
+        (restore(language, 1, 1), may_write),
       ]
 
       for kind, (form, is_allowed) in forms {
@@ -109,6 +110,7 @@ test "an edit gets 403 just if its caller may not make it, however it fits the s
       (fact(language.name, base, "Lift", facts), false),
       (wording(language.name, base), language == :it),
       (translation(language.name, base, source_revision, facts), language == :it),
+      (restore(language.name, base, source_revision), language == :it),
     ]
 
     for path in [chur.edits(), chur.edits("unwritten")] {

@@ -71,7 +71,7 @@ fn State.taken_in_by(
     if saved.content.language != language { return List<Int>() }
     match saved.content.change {
       :fact(_) => [revision]
-      :wording => []
+      :wording | :restore(_) => []
       :translation(translation) => translation.facts
     }
   }) else panic("every edit is in the history")

@@ -72,14 +72,23 @@ pub fn fact(language: Str, base: Int, text: Str, replaces: List<Int> = []) -> Te
   form("fact", language, base, text).put("summary", text).put("replaces", replaces).finish()
 }
 
-pub fn wording(language: Str, base: Int) -> Text {
-  form("wording", language, base, "reworded").finish()
+pub fn wording(language: Str, base: Int, text: Str = "reworded") -> Text {
+  form("wording", language, base, text).finish()
 }
 
 pub fn translation(language: Str, base: Int, source_revision: Int, facts: List<Int>) -> Text {
   form("translation", language, base, "in {language}")
     .put("source_revision", source_revision)
     .put("facts", facts)
+    .finish()
+}
+
+pub fn restore(language: Str, base: Int, from_revision: Int) -> Text {
+  json.object()
+    .put("kind", "restore")
+    .put("language", language)
+    .put("base", base)
+    .put("from_revision", from_revision)
     .finish()
 }
 

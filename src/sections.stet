@@ -17,7 +17,7 @@ pub const max_standing_facts = 200
 // `base` is the revision of the version that the editor started from, or 0 if it had no text.
 pub data Edit { language: Language, base: Int, text: Prose, change: Change }
 
-pub type Change = fact(NewFact) | wording | translation(Translation)
+pub type Change = fact(NewFact) | wording | translation(Translation) | restore(Restore)
 pub Change is Json { tag = :member("kind") }
 
 // A fact stands until a later one replaces it.
@@ -25,6 +25,10 @@ pub data NewFact { summary: Line, replaces: List<Int> = [] }
 
 // The translator read this revision of the source, and carried over just these facts.
 pub data Translation { source: Language, source_revision: Int, facts: List<Int> }
+
+// The edit's text is the one that this revision of the same version had. To a section that's just a
+// wording fix, since only the history can tell whether it fits (restoring.stet).
+pub data Restore { from_revision: Int }
 
 pub type Refusal =
   | stale_base
@@ -375,13 +379,11 @@ pub fn Section.apply(edit self, new: Edit) {
   // Whatever its kind, an edit ends a conflict only by replacing one of its facts.
   claim if succeeds { @has_conflicts_after(old self, []) }
 
-  // Any text's wording can be fixed, and that changes nothing about what any version lacks.
-  claim if new.change is :wording { identical(@facts, old @facts) }
-  claim if new.change is :wording and (old @versions).at(new.language)?.revision == new.base {
-    succeeds
-  }
-
-  claim if new.change is :wording {
+  // Any text can be reworded or restored, and that changes nothing about what any version lacks.
+  spec is_text_only = new.change is :wording | :restore(_)
+  claim if is_text_only { identical(@facts, old @facts) }
+  claim if is_text_only and (old @versions).at(new.language)?.revision == new.base { succeeds }
+  claim if is_text_only {
     every language: Language { @is_current(language) == (old self).is_current(language) }
   }
 
@@ -428,8 +430,8 @@ pub fn Section.apply(edit self, new: Edit) {
   claim if succeeds and (old self).is_consistent() { @results_from(old self, new) }
 
   // A section begins with a fact, and some fact stands from then on.
-  claim if new.change is :wording and (old @versions).at(new.language) is none { fails }
-  claim if succeeds and @facts.is_empty() { new.change is :wording and (old @facts).is_empty() }
+  claim if is_text_only and (old @versions).at(new.language) is none { fails }
+  claim if succeeds and @facts.is_empty() { is_text_only and (old @facts).is_empty() }
 
   // A section goes on giving the answers that its whole history would.
   claim every history: List<Edit> {
@@ -446,7 +448,7 @@ pub fn Section.apply(edit self, new: Edit) {
   number = @last_edit + 1
   match new.change {
     :fact(fact) => add_fact(edit @facts, @statements, number, new.language, fact)
-    :wording => if @versions.at(new.language) is none { fail Refusal.no_text }
+    :wording | :restore(_) => if @versions.at(new.language) is none { fail Refusal.no_text }
     :translation(translation) => translate(edit @facts, number, new.language, translation)
   }
 

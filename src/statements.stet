@@ -56,7 +56,7 @@ pub fn Statements.outdated(self, language: Language, number: Int) -> List<Int> {
 spec fn Statements.can_record(self, revision: Int, change: Change) -> Bool {
   match change {
     :fact(_) => not @is_stated(revision)
-    :wording => true
+    :wording | :restore(_) => true
     :translation(translation) => @are_unlinked(translation.facts)
   }
 }
@@ -78,7 +78,7 @@ pub spec fn Statements.has_recorded(
   match change {
     :fact(fact) => @has_exchanged(was, language, [revision], fact.replaces)
       and @has_linked(was, revision, fact.replaces)
-    :wording => @has_exchanged(was, language, [], []) and @keeps_links(was)
+    :wording | :restore(_) => @has_exchanged(was, language, [], []) and @keeps_links(was)
     :translation(translation) =>
       @has_exchanged(was, language, translation.facts, translation.facts) and @keeps_links(was)
   }
@@ -144,7 +144,7 @@ pub fn Statements.record(edit self, revision: Int, language: Language, change: C
       @facts[revision] = Statement { stated_in: per_language(_ => false), replaces }
       @take_in(language, revision)
     }
-    :wording => {}
+    :wording | :restore(_) => {}
     :translation(translation) => for done, number in translation.facts {
       invariant @has_links_of(old self)
       invariant if (old self).are_unlinked(translation.facts) {
