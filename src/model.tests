@@ -2,7 +2,7 @@
 // set of facts that it has taken in, and works everything else out from that history.
 import ./edits { make }
 import ./languages { Language, per_language }
-import ./sections { Change, Edit, NewFact, Reopened, Section, Translation, Withdrawal }
+import ./sections { Change, Edit, NewFact, Reopened, Restore, Section, Translation, Withdrawal }
 import ./sources
 import ./state as store { SavedEdit, State }
 
@@ -193,6 +193,7 @@ type Step =
   | catch_up(Language, source: Language)
   | reconcile(Pick, Picks)
   | withdraw(Language, facts: Picks)
+  | restore(Pick)
 
 fn Model.picked(self, picks: [Pick]) -> List<Int> {
   facts = List.filled_by(@revisions.size, at => at + 1).filter(n => @revisions[n - 1].is_fact)
@@ -235,7 +236,21 @@ fn take_step(edit section: Section, edit model: Model, step: Step) {
       }
     }
     :withdraw(language, picks) => withdraw(edit section, edit model, language, model.picked(picks))
+    :restore(pick) => _ = restore(edit section, edit model, model.revisions.size - pick)
   }
+}
+
+// Returns whether it was accepted. The version then has all that it had before, and no more.
+fn restore(edit section: Section, edit model: Model, from_revision: Int) -> Bool {
+  language = model.revisions.get(from_revision - 1)?.language else return false
+  fits = model.stored().can_restore("chur", "access", section, language, from_revision)
+  expect fits == model.can_restore(from_revision)
+  if fits {
+    _ = make(edit section, language, :restore(Restore { from_revision }))
+    model.revisions.push(Revision { language, known: model.known(language) })
+  }
+
+  fits
 }
 
 fn withdraw(edit section: Section, edit model: Model, language: Language, named: [Int]) {
@@ -454,4 +469,54 @@ test "a translator who does as they're told finds all they're to drop, and leave
 
     text.add(fact)
   }
+}
+
+type Undoing = correct(Correction) | withdraw(Language, Pick) | restore(u8)
+type Undoings = List<Undoing> where it.size <= 30
+
+// This doesn't ask what can be restored. Each revision's text is kept as the facts that it says,
+// each with the revision that put it in those words.
+test "whatever is restored, no text is trusted for a fact that it lacks, or is wrong unannounced" (
+  steps: Undoings,
+) {
+  var (section, model) = shared_start()
+  var texts = List.filled_by(4, at => Map.of_pairs([(1, Int(at + 1))]))
+  for step in steps {
+    match step {
+      :correct(correction) => {
+        before = copy section
+        (language, fact) = take_correction(edit section, edit model, correction) else continue
+        var text = copy texts[before.revision(language) - 1]
+        replaced = model.replaced_by(fact)
+        text.retain((other, _) => not replaced.has(other))
+        text[fact] = section.last_edit
+        texts.push(text)
+      }
+      :withdraw(language, pick) => {
+        fact = pick_from(model.translated(language), pick) else continue
+        withdraw(edit section, edit model, language, [fact])
+      }
+      :restore(pick) => {
+        at = Int(pick) % texts.size
+        if restore(edit section, edit model, at + 1) { texts.push(texts[at]) }
+      }
+    }
+
+    for language in Language.all {
+      expect_honest(section, language, texts[section.revision(language) - 1])
+    }
+  }
+}
+
+fn expect_honest(section: Section, language: Language, text: Map<Int, Int>) {
+  for number, fact in section.facts {
+    if fact.coverage.at(language) is :included(since, _) { expect text.get(number) == since }
+  }
+
+  warned = section.outdated_in(language) + section.withdrawn_from(language)
+  for number, _ in text {
+    expect (section.facts.get(number) is some(fact) and fact.is_in(language)) or warned.has(number)
+  }
+
+  if section.is_current(language) { expect text.keys().sorted() == section.facts.keys() }
 }

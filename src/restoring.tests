@@ -1,7 +1,10 @@
 // Putting an earlier text back.
 import json
+import tasks
 import server/scenarios { Reply, anonymous, wait }
-import ./scenes { Directory, assign, fact, restore, translation, with_directory, wording }
+import ./scenes {
+  Directory, assign, fact, restore, translation, with_directory, withdrawal, wording,
+}
 
 with scenarios
 
@@ -172,5 +175,76 @@ test "a text that lacks a fact which its version includes doesn't come back" {
     expect refusal(chur.staff.post(chur.edits(), restore("fr", 5, 2))) == "stale_base"
     expect anonymous().get(chur.section()).body == before
     expect chur.staff.post(chur.edits(), restore("fr", 6, 5)).int_at("revision") == 7
+  })
+}
+
+fn withdraw_french(chur: Directory, base: Int, fact: Int) {
+  expect chur.staff.post(chur.withdrawals(), withdrawal("fr", base, [fact])).status() == 201
+}
+
+// French includes nothing in these, so it's only the warnings that would be wrong.
+test "a text that states a fact which its version has dropped doesn't come back" {
+  with_slip(chur => {
+    chur.make([fact("de", 1, "Lift", replaces: [1]), translation("fr", 3, 4, [4])])
+    if each(true, false) {
+      chur.make([fact("de", 4, "Treppe", replaces: [4])])
+    } else {
+      withdraw_french(chur, 5, 4)
+    }
+
+    expect refusal(chur.staff.post(chur.edits(), restore("fr", 5, 2))) == "facts_changed"
+    expect chur.staff.post(chur.edits(), restore("fr", 5, 5)).status() == 201
+  })
+}
+
+test "a restore may go back past a fact that was since replaced or withdrawn" {
+  is_replaced = each(true, false)
+  with_slip(chur => {
+    chur.make([fact("de", 1, "Lift"), translation("fr", 3, 4, [4])])
+    if is_replaced {
+      chur.make([fact("de", 4, "Treppe", replaces: [4])])
+    } else {
+      withdraw_french(chur, 5, 4)
+    }
+
+    work = chur.work()
+    reply = chur.staff.post(chur.edits(), restore("fr", 5, 2))
+    expect reply.json_at("lacks") == if is_replaced { "[6]" } else { "[4]" }
+    expect reply.json_at("dropped") == "[]"
+    expect reads(chur, "fr").ends_with(ramp) and chur.work() == work
+  })
+}
+
+test "a restore doesn't undo a withdrawal, or pass a withdrawn text off as the new translation" {
+  with_slip(chur => {
+    withdraw_french(chur, 3, 1)
+    expect chur.staff.post(chur.edits(), restore("fr", 3, 2)).json_at("lacks") == "[1]"
+    expect of_versions(chur, "withdrawn") == ["[]", "[1]", "[]", "[]"]
+    expect refusal(chur.staff.post(chur.edits(), translation("it", 0, 4, [1]))) == "not_in_source"
+
+    chur.make([translation("fr", 4, 1, [1])])
+    expect refusal(chur.staff.post(chur.edits(), restore("fr", 5, each(2, 4)))) == "facts_changed"
+  })
+}
+
+test "of restores and a translation at the same time, one wins, and its text is the one shown" {
+  with_slip(chur => {
+    chur.make([fact("de", 1, "Lift")])
+    tries = [
+      (chur.staff, restore("fr", 3, 2)),
+      (chur.admin, restore("fr", 3, 3)),
+      (chur.admin, translation("fr", 3, 4, [4])),
+    ]
+    replies = simulate(only: [], () => {
+      tasks.map(tries, ((caller, form)) => caller.post(chur.edits(), form))
+    })
+
+    winner = replies.find_where(reply => reply.status() == 201) else panic("one should win")
+    for at, reply in replies {
+      if at != winner { expect refusal(reply) == "stale_base" }
+    }
+
+    expect reads(chur, "fr") == "5: {[ramp, "asdf", "in fr"][winner]}"
+    expect of_versions(chur, "current")[1] == "{winner == 2}"
   })
 }
