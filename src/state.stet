@@ -183,6 +183,28 @@ pub State is saved_state.Stored {
       tx.keeps_rule("a translation's source is the language of its source revision", names_source)
     proved require kept_names_source
 
+    is_same_text = history.all_changes(before.history, ((pharmacy, name, _), _, row) => {
+      saved = row else return true
+      :restore(restore) = saved.content.change else return true
+      before.history.get((pharmacy, name, restore.from_revision)) is some(earlier)
+        and earlier.content.language == saved.content.language
+        and earlier.content.text == saved.content.text
+    })
+
+    kept_is_same_text =
+      tx.keeps_rule("a restore has the text of the revision that it names", is_same_text)
+    proved require kept_is_same_text
+
+    fits_facts = history.all_changes(before.history, ((pharmacy, name, _), _, row) => {
+      saved = row else return true
+      :restore(restore) = saved.content.change else return true
+      was = before.sections.get((pharmacy, name)) else return false
+      before.can_restore(pharmacy, name, was, saved.content.language, restore.from_revision)
+    })
+
+    kept_fits_facts = tx.keeps_rule("a restored text fits its version's facts", fits_facts)
+    proved require kept_fits_facts
+
     is_recorded = sections.all_changes(before.sections, (key, _, now) => {
       now is some(section) and history.count_under(key) == section.last_edit
     })

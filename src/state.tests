@@ -1,7 +1,7 @@
 // These tests break each rule in `State.rules` on purpose. The routes never do, so nothing else
 // would notice if a rule were weakened or removed.
 import ./languages { Language }
-import ./sections { Change, NewFact, Translation }
+import ./sections { Change, NewFact, Restore, Translation }
 
 const key: (Text, Text) = ("chur", "access")
 
@@ -122,6 +122,35 @@ fn breaks(rule: Str, change: fn(edit State)) -> Bool {
 
 fn is_unexplained(change: fn(edit State)) -> Bool {
   breaks("only by an edit or a withdrawal", change)
+}
+
+fn restored(from_revision: Int) -> Change { :restore(Restore { from_revision }) }
+
+test "a restore has the very text of one of its version's revisions" {
+  expect may_edit("tina", :de, restored(2)) and not may_edit("tina", :fr, restored(3))
+  expect breaks("the revision that it names", state => {
+    add_edit(edit state, "chief", :de, restored(each(0, 3, 4, 99)))
+  })
+
+  expect breaks("the revision that it names", state => {
+    new = Edit { ..draft(state, :de, restored(2)), text: "Rampe " }
+    revision = apply(edit state, new)
+    record(edit state, revision, "chief", new)
+  })
+}
+
+test "not even an admin restores a text that doesn't fit its version's facts" {
+  expect breaks("fits its version", state => add_edit(edit state, "chief", :de, restored(1)))
+
+  // German includes nothing now, but has dropped fact 1.
+  var before = State {}
+  before.assignments.put("ann", Assignment { pharmacies: ["chur"] })
+  add_edit(edit before, "ann", :de, news())
+  add_edit(edit before, "ann", :de, news(replaces: [1]))
+  add_edit(edit before, "ann", :fr, news(replaces: [2]))
+  expect staff_break("fits its version", before, state => {
+    add_edit(edit state, "ann", :de, restored(1))
+  })
 }
 
 // Makes one edit, and records another in its place.
