@@ -5,7 +5,7 @@ import server/store
 import ./languages { Language }
 import ./main
 import ./model { Model }
-import ./scenes { Directory, fact, log_in, translation, withdrawal }
+import ./scenes { Directory, fact, log_in, restore, translation, withdrawal }
 import ./sections { Change, Edit, NewFact, Reopened, Translation }
 import ./state { SavedEdit }
 
@@ -122,6 +122,62 @@ test "a translation that an earlier release saved is withdrawn with just its cop
       expect shown.json_at("versions.{version}.withdrawn")
         == if reopened.has(version) { "[1]" } else { "[]" }
     }
+  })
+}
+
+// Each release wrote one of these folders. In "access", German states a fact, French translates it,
+// and a French wording fix makes that "asdf". The first also has "blank", whose first German text
+// is a zero-width space, and its second a wording fix.
+const first_release_slip = embed "../test/first-release-slip/"
+const second_release_slip = embed "../test/second-release-slip/"
+const third_release_slip = embed "../test/third-release-slip/"
+const fourth_release_slip = embed "../test/fourth-release-slip/"
+
+test "a text that an earlier release saved is restored once, though it's retried after a restart" {
+  files = match each(1..=4) {
+    1 => first_release_slip
+    2 => second_release_slip
+    3 => third_release_slip
+    else => fourth_release_slip
+  }
+
+  with_data(files, () => {
+    start([])
+    chur = old_directory()
+    with_key = chur.staff.with_header("idempotency-key", "undo")
+    for _ in 0..2 {
+      reply = with_key.post(chur.edits(), restore("fr", 3, 2))
+      expect reply.status() == 201 and reply.int_at("revision") == 4
+      kill()
+      start([])
+    }
+
+    expect anonymous().get(chur.section()).text_at("versions.fr.text") == "Entrée avec rampe."
+    listed = chur.staff.get(chur.edits())
+    expect listed.int_at("items.size") == 4 and listed.text_at("items.2.text") == "asdf"
+    expect listed.json_at("items.3.change") == `{"kind":"restore","from_revision":2}`
+  })
+}
+
+test "an old text is restored as it was, though it would be refused as blank today" {
+  with_data(first_release_slip, () => {
+    start([])
+    chur = old_directory()
+    chur.make([restore("de", 2, 1)], "blank")
+    expect anonymous().get(chur.section("blank")).text_at("versions.de.text") == "\u{200b}"
+  })
+}
+
+test "an old text isn't restored if it states a fact that its version has dropped" {
+  with_data(old_data, () => {
+    start([])
+    chur = old_directory()
+    chur.make([fact("rm", 0, "22:00", replaces: [5, 6, 7])])
+    for form in [restore("de", 5, 1), restore("de", 5, 3), restore("fr", 7, 4)] {
+      expect chur.staff.post(chur.edits(), form).text_at("error") == "facts_changed"
+    }
+
+    chur.make([restore("fr", 7, 6)])
   })
 }
 

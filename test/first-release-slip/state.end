@@ -1,0 +1,2 @@
+
+2043854483 6705 13 2 4126

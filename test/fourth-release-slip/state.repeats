@@ -1,0 +1,2 @@
+┴L7Г╠╡2ТPЮ■┌▌Бо$,їМu
+▓ц─╘│Ї-&╩Г

@@ -1,0 +1,2 @@
+
+3996786923 6326 11 2 4227

@@ -1,0 +1,2 @@
+ErIÕî¶
+"8n•íÂþ¹¢ùÁ~Ü'/VÅÊlÛ$Ïš

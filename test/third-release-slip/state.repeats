@@ -1,0 +1,1 @@
+¼¸êÿ9™n!ìÅƒ†Ø©½:xwÆ‰Í~æÐxš:më¦jò
