@@ -125,6 +125,46 @@ pub proof fn current_version_states_just_what_stands(
     == stands(history, section.last_edit, number)
 }
 
+// Whether a version has had each of its credits since this revision, and still states all that it
+// did then (rule 22).
+pub spec fn Section.fits(self, history: [Edit], language: Language, revision: Int) -> Bool {
+  every number: Int {
+    (if credited_since(@facts, language, number) is some(since) { since <= revision })
+      and if still_states(history, revision, language, number) {
+        still_states(history, @last_edit, language, number)
+      }
+  }
+}
+
+// A text that fits states each fact that its version includes, and a translator is warned of all
+// else that it states. If the version is current, it states just what stands.
+pub proof fn restored_text_misleads_nobody(
+  section: Section,
+  history: [Edit],
+  language: Language,
+  revision: Int,
+  number: Int,
+) {
+  require section.follows(history) and revision <= section.last_edit
+  require section.fits(history, language, revision)
+
+  spec is_stated = still_states(history, revision, language, number)
+  claim if section.includes(language, number) { is_stated }
+  claim if is_stated and not section.includes(language, number) {
+    section.outdated_in(language).has(number) or section.withdrawn_from(language).has(number)
+  }
+
+  claim if section.is_current(language) { is_stated == stands(history, section.last_edit, number) }
+
+  prove every later: Int {
+    if has_taken_in(history, revision, language, later) {
+      has_taken_in(history, section.last_edit, language, later)
+    }
+  } by {
+    nothing_taken_in_is_lost(history, revision, section.last_edit, language, later)
+  }
+}
+
 // Whether the section is what the first `last_edit` of these edits make it.
 pub spec fn Section.follows(self, history: [Edit]) -> Bool {
   opaque
@@ -206,10 +246,14 @@ spec fn Section.has_nothing_replaced_in(self, history: [Edit]) -> Bool {
   }
 }
 
-spec fn takes_in_only_past_facts(history: [Edit], until: Int) -> Bool {
+pub spec fn takes_in_only_past_facts(history: [Edit], last_edit: Int) -> Bool {
   every language: Language {
     every number: Int {
-      if has_taken_in(history, until, language, number) { 1 <= number <= until }
+      every until: Int {
+        if until <= last_edit and has_taken_in(history, until, language, number) {
+          1 <= number <= until
+        }
+      }
     }
   }
 }

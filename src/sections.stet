@@ -167,6 +167,10 @@ pub fn Section.lacking(self, language: Language) -> List<Int> {
 
 // Whether a version includes a standing fact that it last took in after this revision.
 pub fn Section.has_gained_since(self, language: Language, revision: Int) -> Bool {
+  claim result == any number: Int {
+    credited_since(@facts, language, number) is some(since) and since > revision
+  }
+
   @facts.any((_, fact) => fact.is_in(language) and not fact.was_in(language, revision))
 }
 

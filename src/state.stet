@@ -4,7 +4,10 @@ import server/store
 import ./access { Assignment, Rights }
 import ./audit
 import ./languages { Language }
-import ./sections { Edit, Reopened, Section, Sources, Withdrawal, edit_at, withdrawal_at }
+import ./sections {
+  Edit, Reopened, Section, Sources, Withdrawal, edit_at, has_corrected, has_taken_in, replaces,
+  still_states, takes_in_only_past_facts, withdrawal_at,
+}
 import ./texts { Line }
 
 part restoring, validity
