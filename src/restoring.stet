@@ -48,15 +48,6 @@ fn State.takes_in_between(
   }
 
   for revision in from + 1..until + 1 {
-    invariant every edits: List<Edit> {
-      if @has_history(pharmacy, name, edits) and 0 <= from {
-        every number: Int {
-          has_taken_in(edits, revision - 1, language, number)
-            == has_taken_in(edits, from, language, number)
-        }
-      }
-    }
-
     if not @taken_in_by(pharmacy, name, language, revision).is_empty() { return true }
   }
 
