@@ -157,6 +157,32 @@ fn check_largest_withdrawal(api: web.Client, pharmacy: Str) {
   }
 }
 
+// That section has the most facts, and 800 of the longest texts. French has lost every fact, so it
+// may go back past its translations, which takes a pass over the history.
+fn check_largest_restore(api: web.Client, pharmacy: Str) {
+  edits: Url = "/pharmacies/{pharmacy}/sections/access/edits"
+  last = 4 * most_facts
+  reworded = json.object().put("kind", "wording").put("language", "fr").put("base", last - 2)
+  _ = api.post_json<Outcome>(edits, reworded.put("text", "asdf").finish())
+
+  for (base, from) in [(last + 1, last - 6), (last + 2, 2)] {
+    outcome = api.post_json<Outcome>(edits, restore("fr", base, from))
+    check(outcome.revision == base + 1, "a restore has the wrong revision")
+    shown = json.parse(api.get("/pharmacies/{pharmacy}/sections/access").body)
+    text = shown.at("versions").at("fr").at("text").text()
+    check(text == "💊".repeat(10_000), "the whole text should be back")
+  }
+}
+
+fn restore(language: Str, base: Int, from_revision: Int) -> Text {
+  json.object()
+    .put("kind", "restore")
+    .put("language", language)
+    .put("base", base)
+    .put("from_revision", from_revision)
+    .finish()
+}
+
 fn main() {
   url = settings.url("URL") else panic("URL isn't set")
   var api = web.Client { site: web.site(url) }, server = start()
@@ -198,6 +224,7 @@ fn main() {
   check_largest_reconciliation(api, pharmacy)
   check_longest_warnings(api, pharmacy, work.at("next").text())
   check_largest_withdrawal(api, pharmacy)
+  check_largest_restore(api, pharmacy)
 
   check(exec.stop(server, :term, 10s) is :exited(0), "the server didn't stop cleanly")
 }
