@@ -21,3 +21,23 @@ Each of these was seen, and could hurt a user. README.md or NOTES.md allows each
 5. **A translator can change what an original says.** A wording fix that turns the French original "18 h" into "Fermé" leaves French and German both current. Only the history shows it.
 6. **An admin's leaked password can't be shut out by another admin.** A start with a new `ADMIN_PASSWORD` keeps the old one, and a second admin can't remove or lower the first. Only that account's own `DELETE /me` ends it.
 7. **A text can look blank.** One that's only U+2800, the braille blank, is accepted. Unicode counts that as a symbol, and not as invisible.
+
+## 2027-01-08, of 5bd952e
+**No bug found.** This review looked where the one above didn't, and that one's questions are still open.
+
+### What was tried, on the built server
+- Builds of all five releases, taking turns on one data folder, forwards and back, with kills between them. About 47,000 random steps in 75 directories agreed with a new model, on the replies, the entries, `/work` with its ties between sources, and the three histories. An earlier release refused to start just when README.md says it does, and left the data whole.
+- Four to six callers writing until a limit on file size or on memory stopped them, and with "no space" and I/O errors injected into writes and syncs. They got 507 or 503, and no accepted edit was lost. After a restart, a retry with the same key left each edit there once.
+- A restore across 900,000 edits took 0.6 s. Across 2,000,000 it got 422 after 1 s, changed nothing, and the next edit went through.
+- Upgrading 100,000 first-release sections took 5 s, or a minute after several killed starts on a busy machine. `/work` and `/conflicts` still answered when they had to pass over all of those, also for 200 requests at once. An upgrade that ran out of memory finished once it had more.
+- Leaving more than ten minutes after logging in, with no password, a wrong one and the right one. A logout and then a kill, a dismissed member's retry, taking the name of a member who had left, and paging through members while they leave.
+- Odd cursors, paths, methods and content types, fields from another kind of edit, half a surrogate pair, and whether texts, passwords or tokens reach the log.
+
+### For the owner to decide
+Each of these was seen, and could hurt a user. README.md or NOTES.md allows each, or doesn't speak of it.
+
+1. **A wrong number in `replaces` ends a fact that its author never saw, with no warning.** German states 18:00 (1), French translates it (2), and French adds "the ramp is closed" (3). German staff state 19:00, and type `replaces: [3]` for `[1]`. The reply has `current: true`, `conflicts_with: []` and `dropped: []`. Both closing times then stand undisputed, and the French translator is told to drop the ramp. Should the reply name the replaced facts that the version lacked?
+2. **The public can't tell a corrected text from an incomplete one.** French says 18:00. Whether German then replaces that with 19:00 or just adds a ramp, the French entry is the same: `current: false`, `lacks: [3]` and `withdrawn: []`. The replaced fact can't be withdrawn either, and gets `not_standing`. Should readers get `outdated`, as translators do?
+3. **A stranger can take a name that looks like a colleague's.** With `anna` signed up, `аnna` with a Cyrillic first letter is accepted too, and `anna` itself is free once she leaves. `GET /members` has only the name to tell an admin who is who, so they could give a pharmacy to the wrong one. Should an admin go by the id from the member's own `GET /me`, or invite people?
+4. **An author who leaves can't be named any more.** Staff make a bad edit, and then send `DELETE /me`. The history keeps their id, but no route gives even an admin the name that it had. Should it be kept?
+5. **A long text may not fit once it's translated.** A German text of 9,500 characters is accepted, and a French translation of 10,500 gets 400. The translator has to shorten it. Should a translation have more room than an original?
