@@ -3,7 +3,7 @@ import json
 import tasks
 import server/scenarios { Reply, anonymous, wait }
 import ./scenes {
-  Directory, assign, fact, restore, translation, with_directory, withdrawal, wording,
+  Directory, assign, fact, of_versions, restore, translation, with_directory, withdrawal, wording,
 }
 
 with scenarios
@@ -23,12 +23,6 @@ fn with_slip(scene: fn(Directory)) {
 fn reads(chur: Directory, language: Str) -> Text {
   shown = anonymous().get(chur.section())
   "{shown.int_at("versions.{language}.revision")}: {shown.text_at("versions.{language}.text")}"
-}
-
-// Returns one field of each version, from German to Romansh.
-fn of_versions(chur: Directory, field: Str) -> List<Text> {
-  shown = anonymous().get(chur.section())
-  ["de", "fr", "it", "rm"].map(language => shown.json_at("versions.{language}.{field}"))
 }
 
 fn refusal(reply: Reply) -> Text {

@@ -55,6 +55,12 @@ pub fn Directory.make(self, forms: [Text], name: Str = "access") {
   for form in forms { expect @staff.post(@edits(name), form).status() == 201 }
 }
 
+// Returns one field of each version, from German to Romansh.
+pub fn of_versions(chur: Directory, field: Str, name: Str = "access") -> List<Text> {
+  shown = anonymous().get(chur.section(name))
+  ["de", "fr", "it", "rm"].map(language => shown.json_at("versions.{language}.{field}"))
+}
+
 data Task is Json { language: Text, lacks: List<Lacked> }
 data Lacked { fact: Int, outdated: List<Int> }
 

@@ -2,7 +2,7 @@
 import json { Json }
 import tasks
 import server/scenarios { Reply, TestClient, anonymous, kill, start, wait }
-import ./scenes { Directory, assign, fact, translation, with_directory, withdrawal, wording }
+import ./scenes { Directory, assign, fact, of_versions, translation, with_directory, withdrawal, wording }
 
 with scenarios
 
@@ -23,12 +23,6 @@ fn reopened(reply: Reply) -> List<Text> {
 
 fn withdraw(chur: Directory, form: Str) -> List<Text> {
   reopened(chur.staff.post(chur.withdrawals(), form))
-}
-
-// Returns one field of each version, from German to Romansh.
-fn of_versions(chur: Directory, field: Str, name: Str = "access") -> List<Text> {
-  shown = anonymous().get(chur.section(name))
-  ["de", "fr", "it", "rm"].map(language => shown.json_at("versions.{language}.{field}"))
 }
 
 fn refusal(reply: Reply) -> Text {
