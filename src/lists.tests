@@ -1,7 +1,7 @@
-// Every page of /work and /conflicts, for each kind of caller, and what each edit dropped and each
-// withdrawal reopened, against a model of each section.
+// Every page of /work and /conflicts, for each kind of caller, the warnings of readers and authors,
+// and what each withdrawal reopened, against a model of each section.
 import json { Json }
-import server/scenarios { TestClient, kill, start }
+import server/scenarios { TestClient, anonymous, kill, start }
 import ./access { Assignment }
 import ./languages { Language }
 import ./model { Model }
@@ -64,7 +64,7 @@ fn Place.task(self, language: Language, reads: [Language]) -> Task? {
     language: best,
     revision: @model.revision(best),
     facts: lacking.filter(number => @model.includes(best, number)),
-    outdated: @model.still_stated(best).filter(number => not @model.standing().has(number)),
+    outdated: @model.outdated_in(best),
     withdrawn: @model.withdrawn_from(best),
   })
 
@@ -246,6 +246,36 @@ test "any edit says just what it dropped, and any source just the replaced facts
       assignment = Assignment { reads: [source], writes: [:de, :fr, :it, :rm] }
       give(admin, admin, assignment)
       expect all_pages<Work>(admin, "/work", 1).first() == place.work(assignment)
+    }
+  })
+}
+
+data Shown is Json { current: Bool, lacks: List<Int>, withdrawn: List<Int>, outdated: List<Int> }
+
+fn Place.shown(self, language: Language) -> Shown {
+  Shown {
+    current: @model.lacking(language).is_empty(),
+    lacks: @model.lacking(language),
+    withdrawn: @model.withdrawn_from(language),
+    outdated: @model.outdated_in(language),
+  }
+}
+
+test "wherever the public reads a text, it's shown all that the text lacks or has wrong" (
+  actions: History,
+) {
+  set_time_limit(5m)
+  with_server(() => {
+    admin = log_in("chief")
+    var place = add_shared_place(admin)
+    for action in actions { place.act(admin, action) }
+
+    section = anonymous().get(place.path())
+    for language in Language.all {
+      entry = anonymous().get("/pharmacies/{place.pharmacy}/versions/{language}")
+      for shown in [entry.json_at("sections.0"), section.json_at("versions.{language}")] {
+        expect json.decode<Shown>(shown) == place.shown(language)
+      }
     }
   })
 }

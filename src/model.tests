@@ -99,6 +99,11 @@ pub fn Model.still_stated(self, language: Language) -> List<Int> {
   known.filter(fact => not corrected.has(fact))
 }
 
+// The facts that a version still states, and that no longer stand.
+pub fn Model.outdated_in(self, language: Language) -> List<Int> {
+  @still_stated(language).filter(fact => not @standing().has(fact))
+}
+
 pub fn Model.outdated(self, language: Language, standing: Int) -> List<Int> {
   replaced = @replaced_by(standing)
   @still_stated(language).filter(fact => replaced.has(fact))
