@@ -28,6 +28,7 @@ data EntrySection {
   current: Bool,
   lacks: List<Int>,
   withdrawn: List<Int>,
+  outdated: List<Int>,
   disputed: Bool,
   current_in: List<Language>,
 }
@@ -47,6 +48,7 @@ fn show_entry(_: Anyone, request: Request, pharmacy: Str, language: Language) ->
         current: section.is_current(language),
         lacks: section.lacking(language),
         withdrawn: section.withdrawn_from(language),
+        outdated: section.outdated_in(language),
         disputed: section.is_disputed(),
         current_in: Language.all.filter(other => section.is_current(other)),
       })
@@ -69,6 +71,7 @@ data VersionView {
   includes: List<Int>,
   lacks: List<Int>,
   withdrawn: List<Int>,
+  outdated: List<Int>,
 }
 
 VersionView is Json { writes_null = true }
@@ -102,6 +105,7 @@ fn show_section(_: Anyone, request: Request, pharmacy: Str, section: SectionName
       includes: row.facts.keys().filter(number => row.facts[number].is_in(language)),
       lacks: row.lacking(language),
       withdrawn: row.withdrawn_from(language),
+      outdated: row.outdated_in(language),
     })
 
     SectionView { disputed: row.is_disputed(), versions, facts: fact_views(row) }

@@ -11,11 +11,11 @@ test "anyone sees which facts each version includes and lacks" {
 
     shown = anonymous().get(chur.section())
     expect shown.json_at("versions.de")
-      == `{"revision":5,"text":"reworded","current":false,"includes":[1],"lacks":[4],"withdrawn":[]}`
+      == `{"revision":5,"text":"reworded","current":false,"includes":[1],"lacks":[4],"withdrawn":[],"outdated":[]}`
     expect shown.json_at("versions.fr")
-      == `{"revision":4,"text":"Ascenseur","current":true,"includes":[1,4],"lacks":[],"withdrawn":[]}`
+      == `{"revision":4,"text":"Ascenseur","current":true,"includes":[1,4],"lacks":[],"withdrawn":[],"outdated":[]}`
     expect shown.json_at("versions.it")
-      == `{"revision":0,"text":null,"current":false,"includes":[],"lacks":[1,4],"withdrawn":[]}`
+      == `{"revision":0,"text":null,"current":false,"includes":[],"lacks":[1,4],"withdrawn":[],"outdated":[]}`
     expect shown.json_at("facts.0")
       == `{"fact":1,"origin":"rm","summary":"Rampa","conflicts_with":[]}`
     expect shown.json_at("disputed") == "false"

@@ -2,7 +2,9 @@
 import json { Json }
 import tasks
 import server/scenarios { Reply, TestClient, anonymous, kill, start, wait }
-import ./scenes { Directory, assign, fact, of_versions, translation, with_directory, withdrawal, wording }
+import ./scenes {
+  Directory, assign, fact, of_versions, translation, with_directory, withdrawal, wording,
+}
 
 with scenarios
 
