@@ -9,4 +9,4 @@ limits src/main.stet
   nobody may use saved_state.Tx.skip_proof
   // These are the only ways to remove, disable or lower an admin, and one has to remain.
   nobody may use members.delete_account, members.allowed_by_app
-  only src/accounts may use members.as_self
+  only src/accounts may use members.as_self, members.as_staff

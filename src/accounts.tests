@@ -167,3 +167,141 @@ test "a removal needs no password, ends every session, and leaves nothing to the
     expect sign_up("ann").post(chur.edits(), fact("de", 1, "Lift")).status() == 403
   })
 }
+
+// An ordinary member's rank is 0.
+data Person { client: TestClient, id: Text, rank: Int, is_gone: Bool = false }
+
+fn person(take client: TestClient, rank: Int) -> Person {
+  Person { id: id_of(client), client, rank }
+}
+
+// Adds an admin by a start, above all who have ever been there.
+fn appoint(edit people: List<Person>) {
+  name = "admin{people.size}"
+  start_with_admin(name)
+  people.push(person(scenes.log_in(name), people.size))
+}
+
+// Returns two ordinary members, the earlier release's two admins, and a later admin.
+fn add_people() -> List<Person> {
+  var people = ["ann", "tina"].map(name => person(sign_up(name), 0))
+    + ["chief", "deputy"].map(name => person(scenes.log_in(name), 1))
+  appoint(edit people)
+  people
+}
+
+// A pick counts round all who have ever been there, from the latest.
+type Pick = Int where 0 <= it < 8
+type Exit = leave(Pick) | remove(Pick, whom: Pick)
+
+// Returns the places of the caller, and of the one who's to go.
+fn Exit.parties(self, people: [Person]) -> (Int, Int) {
+  (caller, target) = match self {
+    :leave(caller) => (caller, caller)
+    :remove(caller, whom) => (caller, whom)
+  }
+
+  (people.size - 1 - caller % people.size, people.size - 1 - target % people.size)
+}
+
+fn Exit.send(self, people: [Person]) -> Reply {
+  (caller, target) = @parties(people)
+  if self is :leave(_) { return people[caller].client.delete("/me") }
+  remove(people[caller].client, people[target].id)
+}
+
+fn Exit.expected_status(self, people: [Person]) -> Int {
+  (from, to) = @parties(people)
+  (caller, target) = (people[from], people[to])
+  if caller.is_gone { return 401 }
+  if self is :leave(_) {
+    admins = people.count(other => other.rank > 0 and not other.is_gone)
+    return if caller.rank > 0 and admins == 1 { 409 } else { 204 }
+  }
+
+  if caller.rank == 0 { return 403 }
+  if target.is_gone { return 404 }
+  if caller.rank > target.rank { 204 } else { 403 }
+}
+
+type Turn = appoint | exit(Exit)
+type Turns = List<Turn> where it.size <= 12
+
+test "however admins come and go, each removes just those below them, who then have no access" (
+  turns: Turns,
+) {
+  set_time_limit(5m)
+  with_earlier_admins(() => {
+    var people = add_people()
+    for turn in turns {
+      :exit(exit) = turn else {
+        appoint(edit people)
+        continue
+      }
+
+      (caller, target) = exit.parties(people)
+      (expected, reply) = (exit.expected_status(people), exit.send(people))
+      expect reply.status() == expected
+      expect is_outranked(reply) == (expected == 403 and people[caller].rank > 0)
+      if expected == 204 { people[target].is_gone = true }
+    }
+
+    for someone in people {
+      expect someone.client.get("/me").status() == if someone.is_gone { 401 } else { 200 }
+    }
+  })
+}
+
+type Exits = List<Exit> where it.size <= 6
+
+test "whoever leaves or removes others at once, an admin stays, and each who goes is answered for" (
+  exits: Exits,
+) {
+  set_time_limit(5m)
+  with_earlier_admins(() => {
+    people = add_people()
+    replies = simulate(only: [], () => tasks.map(exits, exit => exit.send(people)))
+
+    var gone = List<Int>()
+    for at, exit in exits {
+      if replies[at].status() != 204 { continue }
+      (caller, target) = exit.parties(people)
+      expect exit is :leave(_) or people[caller].rank > people[target].rank
+      expect not gone.has(target)
+      gone.push(target)
+    }
+
+    for at, someone in people { expect is_member(someone.client) == not gone.has(at) }
+    expect people.any(someone => someone.rank > 0 and is_member(someone.client))
+  })
+}
+
+test "whatever fails while an admin both leaves and removes the only other, one stays" {
+  set_time_limit(5m)
+  with_server(() => {
+    admins = add_admins(["second"])
+    paths: List<Text> = ["/me", "/members/{id_of(admins[0])}"]
+    replies = simulate(() => tasks.map(paths, path => admins[1].delete(path)))
+    expect admins.any(is_member)
+    if replies[1].end is :status(204) { expect not is_member(admins[0]) }
+  })
+}
+
+test "nothing that an admin has under way is saved after their removal" {
+  with_directory(chur => {
+    start_with_admin("second")
+    (second, chief) = (scenes.log_in("second"), id_of(chur.admin))
+    entry = "/pharmacies/{chur.pharmacy}/versions/de"
+    seen = simulate(only: [], () => tasks.map([0, 1, 2, 3], at => {
+      if at > 0 {
+        return chur.admin.post(chur.edits("s{at}"), fact("de", 0, "Fermé"))
+      }
+
+      expect remove(second, chief).status() == 204
+      anonymous().get(entry)
+    }))
+
+    expect anonymous().get(entry).body == seen[0].body
+    expect seen[0].int_at("sections.size") == seen.count(reply => reply.status() == 201)
+  })
+}
