@@ -27,6 +27,7 @@
 21. A restore gives its version exactly the text that was saved in the revision that it names, which is that version's own. It changes no other version, erases no history, and makes no work.
 22. A restored text has every standing fact that its version includes, by the translation that it's credited for, and states no fact that the version has since dropped.
 23. A reader is always shown which replaced facts a version still states.
+24. A removed account can do nothing. Nobody removes another's account but an admin who outranks them.
 
 ## Other rules that a user would notice
 - A fact stands until a later fact names it as replaced. Taking a fact back is itself a new fact, since the texts that state it have to change.
@@ -46,8 +47,8 @@
 - An edit may leave the text as it was, as when it already says what a fact does.
 - A stale text stays public, marked as not current. An entry that has no sections counts as current.
 - A translator works for every pharmacy. Writing a language doesn't count as reading it.
-- Pharmacies and sections are never deleted or retired, so a closure is stated as a fact. The edits, reconciliations and withdrawals of a member who leaves stay, under their id.
-- Ten minutes after logging in, deleting an account takes its password. That's checked before whether they're the last admin.
+- Pharmacies and sections are never deleted or retired, so a closure is stated as a fact. The edits, reconciliations and withdrawals of a member who leaves or is removed stay, under their id. Their name isn't kept, and anyone may sign up with it.
+- Ten minutes after logging in, deleting one's own account takes its password. That's checked before whether they're the last admin. Removing someone else takes no password.
 - Someone who may not make an edit gets 403, whether or not it fits the section. A malformed one gets 400 first, and an unknown pharmacy 404.
 - A text has up to 10,000 characters, and a summary, a reason, a name or an address up to 500. None may be blank, or have only invisible characters, though one that was saved that way stays, and can be restored. A section's name has 1 to 64 of `a-z`, `0-9` and `-`.
 - A pharmacy has up to 50 sections, a section up to 200 standing facts, and a member up to 2,000 pharmacies. A full section still takes a fact that replaces a standing one.

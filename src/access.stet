@@ -2,7 +2,16 @@
 import server/http
 import ./languages { Language }
 
+// An admin has this role or a higher one, which is their rank. Earlier releases gave only this one.
 pub const admin_role = 1
+
+// Returns the role of an admin who outranks all of these.
+pub fn role_above(roles: [Int]) -> Int {
+  claim result >= admin_role and every role in roles { result > role }
+
+  highest = roles.max() else return admin_role
+  max(highest + 1, admin_role)
+}
 
 // The library's "staff" are this directory's admins, and not a pharmacy's staff.
 pub type Admin = http.Staff<Text>

@@ -1,14 +1,15 @@
-// Signing up, logging in and leaving.
+// Signing up, logging in, leaving and being removed.
 import error
 import server/account
 import server/http { Anyone, NoLimit, Request, Response, SignedIn }
 import server/members { Members }
 import server/verbs { Verbs }
-import ./access
+import ./access { Admin }
 import ./state { database, State }
 
 pub fn add_routes(edit router: http.Router<Text>) {
   router.write("POST /logout", log_out)
+  router.write("DELETE /members/:member", remove_member)
 
   // These hash a password, so they get a longer time limit.
   router.with(members.slow, group => {
@@ -52,4 +53,22 @@ fn leave(caller: SignedIn<Text>, request: Request) -> Response {
 
 fn has_other_admin(everyone: Members, id: Str) -> Bool {
   everyone.list().items.any(member => member.role >= access.admin_role and member.id != id)
+}
+
+// `as_staff` refuses with `outranked` unless the caller's role is the higher. So they can't remove
+// themselves, and an admin always remains.
+fn remove_member(caller: Admin, request: Request, member: Str) -> Response {
+  database.write(request, caller, (_, tx) => {
+    if tx.members.get(member) is none { fail error.not_found() }
+
+    tx.allow_when_full()
+    members.remove_account(edit tx, member, members.as_staff(caller), database)
+    http.empty(204)
+  })
+}
+
+// Adds the admin that the settings name, if they're new, above every admin who's already there.
+pub fn add_admin() {
+  roles = database.members().list().items.map(member => member.role)
+  members.add_admin_from_env("ADMIN_NAME", "ADMIN_PASSWORD", database, access.role_above(roles))
 }

@@ -46,7 +46,7 @@ pub fn main() {
   http_config.validate(host)
   with saved_state.Store = database.open() {
     upgrade.restore_statements()
-    members.add_admin_from_env("ADMIN_NAME", "ADMIN_PASSWORD", database)
+    accounts.add_admin()
     cores.each(config.core_count(port), _ => {
       http.serve(
         host,
