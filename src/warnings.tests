@@ -1,5 +1,5 @@
 // What readers and authors are warned of.
-import server/scenarios { anonymous }
+import server/scenarios { Reply, anonymous }
 import ./scenes { Directory, fact, of_versions, restore, translation, with_directory, withdrawal }
 
 with scenarios
@@ -49,5 +49,48 @@ test "a withdrawn text that's restored once its fact is replaced shows as outdat
     chur.make([restore("fr", 3, 2)])
     expect in_french_entry(chur, "text") == `"9h"`
     expect in_french_entry(chur, "withdrawn") == "[]" and in_french_entry(chur, "outdated") == "[1]"
+  })
+}
+
+const closed_ramp = `[{"fact":3,"origin":"fr","summary":"Rampe fermée"}]`
+
+// German states fact 1, French translates it (2), and French adds fact 3. Returns the reply to a
+// German fact that replaces these.
+fn correct_hours(chur: Directory, replaces: List<Int>) -> Reply {
+  chur.make([fact("de", 0, "18:00"), translation("fr", 0, 1, [1]), fact("fr", 2, "Rampe fermée")])
+  chur.staff.post(chur.edits(), fact("de", 1, "19:00", replaces))
+}
+
+test "staff who end a fact that their version lacked are told which" {
+  with_directory(chur => {
+    expect correct_hours(chur, [3]).body
+      == `{"revision":4,"current":true,"lacks":[],"conflicts_with":[],"dropped":[],"unseen":`
+        + closed_ramp
+        + `}`
+  })
+}
+
+test "a replaced fact that the version included isn't unseen" {
+  with_directory(chur => {
+    reply = correct_hours(chur, [1])
+    expect reply.json_at("unseen") == "[]" and reply.json_at("dropped") == "[1]"
+    expect reply.json_at("conflicts_with") == "[3]"
+  })
+
+  with_directory(chur => {
+    reply = correct_hours(chur, [3, 1])
+    expect reply.json_at("unseen") == closed_ramp and reply.json_at("dropped") == "[1]"
+  })
+}
+
+test "a withdrawn fact is unseen, in ascending order, and one that no longer stood isn't" {
+  with_directory(chur => {
+    chur.make([fact("de", 0, "18:00"), fact("de", 1, "Rampe"), translation("fr", 0, 2, [1, 2])])
+    chur.make([fact("it", 0, "19:00", replaces: [1])])
+    expect chur.staff.post(chur.withdrawals(), withdrawal("fr", 3, [2])).status() == 201
+
+    reply = chur.staff.post(chur.edits(), fact("fr", 3, "Fermé", replaces: [4, 1, 2]))
+    expect reply.json_at("unseen")
+      == `[{"fact":2,"origin":"de","summary":"Rampe"},{"fact":4,"origin":"it","summary":"19:00"}]`
   })
 }
