@@ -33,7 +33,8 @@ data Source {
 
 data Dispute is Json { pharmacy: Text, section: Text, facts: List<Contested> }
 data Contested { fact: Int, conflicts_with: List<Int> }
-data Outcome is Json { dropped: List<Int> }
+data Outcome is Json { dropped: List<Int>, unseen: List<Unseen> }
+data Unseen { fact: Int, origin: Language, summary: Text }
 
 // One section of one pharmacy.
 data Place { pharmacy: Text, section: Text, model: Model = Model {} }
@@ -119,7 +120,8 @@ fn Place.withdraw(edit self, caller: TestClient, language: Language) {
 }
 
 fn Place.state(edit self, staff: TestClient, language: Language, replaces: List<Int>) {
-  form = fact(language.name, @model.revision(language), "News", replaces)
+  summary = "News {@model.revisions.size + 1}"
+  form = fact(language.name, @model.revision(language), summary, replaces)
   @send(staff, language, form, model => model.add_fact(language, replaces))
 }
 
@@ -132,7 +134,7 @@ fn Place.translate(edit self, translator: TestClient, language: Language, from: 
   })
 }
 
-// Makes an edit on the server and in the model, and compares what it dropped.
+// Makes an edit on the server and in the model, and compares its warnings.
 fn Place.send(
   edit self,
   caller: TestClient,
@@ -143,10 +145,17 @@ fn Place.send(
   reply = caller.post("{@path()}/edits", form)
   expect reply.status() == 201
 
-  stated = @model.still_stated(language)
+  (stated, lacked) = (@model.still_stated(language), @model.lacking(language))
   follow(edit @model)
-  expect json.decode<Outcome>(reply.body).dropped
-    == stated.filter(number => not @model.still_stated(language).has(number))
+  outcome = json.decode<Outcome>(reply.body)
+  expect outcome.dropped == stated.filter(number => not @model.still_stated(language).has(number))
+
+  ended = lacked.filter(number => not @model.standing().has(number))
+  expect outcome.unseen == ended.map(number => Unseen {
+    fact: number,
+    origin: @model.revisions[number - 1].language,
+    summary: "News {number}",
+  })
 }
 
 // Returns two sections in each of three new pharmacies, in the order that they're listed in.
@@ -233,7 +242,7 @@ fn add_shared_place(admin: TestClient) -> Place {
   place
 }
 
-test "any edit says just what it dropped, and any source just the replaced facts that it states" (
+test "any edit has just the right warnings, and any source just the replaced facts that it states" (
   actions: History,
 ) {
   set_time_limit(5m)
