@@ -28,6 +28,7 @@
 22. A restored text has every standing fact that its version includes, by the translation that it's credited for, and states no fact that the version has since dropped.
 23. A reader is always shown which replaced facts a version still states.
 24. A removed account can do nothing. Nobody removes another's account but an admin who outranks them.
+25. Nobody ends a standing fact that their version lacked without being told which.
 
 ## Other rules that a user would notice
 - A fact stands until a later fact names it as replaced. Taking a fact back is itself a new fact, since the texts that state it have to change.
@@ -38,7 +39,7 @@
 - Staff may replace a fact that no longer stands only if their own version still states it, and otherwise get `not_standing`. The corrections are then in conflict.
 - Staff may replace a standing fact that their own version lacks, as when they settle a conflict. The reply's `dropped` says what has to go from their text, and the version doesn't wait for that to count as current.
 - A withdrawal isn't an edit, so it has no revision and isn't in the list of edits. It changes no text, no conflict and nothing that a version still states, and can't be undone.
-- A withdrawn fact is lacking like any other, until a new translation brings it back to that one version. No revision that lost it can be its source again.
+- A withdrawn fact is lacking like any other, until a new translation brings it back to that one version. So it's `unseen` if that version replaces it. No revision that lost it can be its source again.
 - A withdrawal whose facts are wrong in several ways gets `not_standing` before `not_translated`, whatever their order.
 - A restore changes nothing about what its version includes, lacks or still states, so its `dropped` is empty. It may go back past a fact that has since been replaced or withdrawn, and readers and translators are still warned of that fact, though the text no longer has it.
 - Whether a restore gets `facts_changed` goes by what the edits declared, and not by their words. So it's refused even if a later translation left the text as it was, and that later revision can be restored instead.

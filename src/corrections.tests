@@ -103,7 +103,9 @@ test "staff who replace a fact that their version lacks are told what it had rep
     chur.make([fact("de", 0, "18:00"), translation("fr", 0, 1, [1])])
     chur.make([fact("fr", 2, "19:00", replaces: [1])])
     expect chur.staff.post(chur.edits(), fact(language, base, "20:00", replaces: [3])).body
-      == `{"revision":4,"current":true,"lacks":[],"conflicts_with":[],"dropped":` + dropped + `}`
+      == `{"revision":4,"current":true,"lacks":[],"conflicts_with":[],"dropped":`
+        + dropped
+        + `,"unseen":[{"fact":3,"origin":"fr","summary":"19:00"}]}`
   })
 }
 

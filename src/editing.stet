@@ -100,14 +100,26 @@ fn to_edit(form: EditForm, state: State, pharmacy: Str, section: Str, row: Secti
   }
 }
 
-// What the edit left its version lacking, the facts that a new one is in conflict with, and those
-// that the version no longer states.
+// What the edit left its version lacking, the facts that a new one is in conflict with, those that
+// the version no longer states, and those that it ended though the version lacked them.
 data Outcome is Json {
   revision: Int,
   current: Bool,
   lacks: List<Int>,
   conflicts_with: List<Int>,
   dropped: List<Int>,
+  unseen: List<UnseenFact>,
+}
+
+data UnseenFact { fact: Int, origin: Language, summary: Text }
+
+// Returns the standing facts that this edit would end, and that its version lacks.
+fn unseen_by(section: Section, new: Edit) -> List<UnseenFact> {
+  :fact(added) = new.change else return []
+  section.lacking(new.language).filter(number => added.replaces.has(number)).map(number => {
+    fact = section.facts[number]
+    UnseenFact { fact: number, origin: fact.origin, summary: fact.summary }
+  })
 }
 
 // Makes the edit and returns what its author is told, or fails with a Refusal. It's inline so
@@ -137,6 +149,7 @@ inline fn apply_and_report(edit section: Section, new: Edit) -> Outcome {
   }
 
   stated = section.statements.stated_by(new.language)
+  unseen = unseen_by(section, new)
   section.apply(new)
   Outcome {
     revision: section.last_edit,
@@ -148,6 +161,7 @@ inline fn apply_and_report(edit section: Section, new: Edit) -> Outcome {
       []
     },
     dropped: stated.filter(number => not section.statements.states(new.language, number)),
+    unseen,
   }
 }
 
