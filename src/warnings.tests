@@ -1,6 +1,8 @@
 // What readers and authors are warned of.
 import server/scenarios { Reply, anonymous }
-import ./scenes { Directory, fact, of_versions, restore, translation, with_directory, withdrawal }
+import ./scenes {
+  Directory, fact, of_versions, restore, translation, with_directory, withdrawal, wording,
+}
 
 with scenarios
 
@@ -92,5 +94,38 @@ test "a withdrawn fact is unseen, in ascending order, and one that no longer sto
     reply = chur.staff.post(chur.edits(), fact("fr", 3, "Fermé", replaces: [4, 1, 2]))
     expect reply.json_at("unseen")
       == `[{"fact":2,"origin":"de","summary":"Rampe"},{"fact":4,"origin":"it","summary":"19:00"}]`
+  })
+}
+
+// German has stated fact 1, French has replaced it with fact 2, and German has replaced that with
+// fact 3, which dropped fact 1. Revision 4 is a German wording fix.
+pub fn expect_dropped_repeated(chur: Directory, name: Str = "access") {
+  for (base, from, dropped) in [(4, 3, "[1]"), (5, 4, "[]"), (6, 5, "[1]")] {
+    reply = chur.staff.post(chur.edits(name), restore("de", base, from))
+    expect reply.json_at("dropped") == dropped and reply.json_at("current") == "true"
+  }
+}
+
+test "a restore repeats what was dropped by the edit whose text it brings back" {
+  with_directory(chur => {
+    chur.make([fact("de", 0, "18:00"), fact("fr", 0, "19:00", replaces: [1])])
+    reply = chur.staff.post(chur.edits(), fact("de", 1, "18:00, 20:00", replaces: [2]))
+    expect reply.json_at("dropped") == "[1]"
+
+    chur.make([wording("de", 3, "20:00")])
+    expect_dropped_repeated(chur)
+  })
+}
+
+test "a restored translation repeats what it dropped, and not what had gone before" {
+  with_directory(chur => {
+    chur.make([fact("de", 0, "18:00"), fact("de", 1, "Rampe"), fact("de", 2, "Lift")])
+    chur.make([translation("fr", 0, 3, [1, 2, 3]), fact("fr", 4, "Escalier", replaces: [2])])
+    chur.make([fact("de", 3, "Fermé", replaces: [3, 2]), fact("de", 6, "19:00", replaces: [1])])
+    expect chur.staff.post(chur.edits(), translation("fr", 5, 7, [6, 7])).json_at("dropped")
+      == "[1,3]"
+
+    chur.make([wording("fr", 8)])
+    expect chur.staff.post(chur.edits(), restore("fr", 9, 8)).json_at("dropped") == "[1,3]"
   })
 }
