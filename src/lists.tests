@@ -36,8 +36,8 @@ data Contested { fact: Int, conflicts_with: List<Int> }
 data Outcome is Json { dropped: List<Int>, unseen: List<Unseen> }
 data Unseen { fact: Int, origin: Language, summary: Text }
 
-// One section of one pharmacy.
-data Place { pharmacy: Text, section: Text, model: Model = Model {} }
+// One section of one pharmacy. `replies` has the reply to each revision.
+data Place { pharmacy: Text, section: Text, model: Model = Model {}, replies: List<Outcome> = [] }
 
 fn Place.path(self) -> Text { "/pharmacies/{@pharmacy}/sections/{@section}" }
 
@@ -79,7 +79,7 @@ fn Place.work(self, assignment: Assignment) -> Work? {
 }
 
 // `correct` replaces a fact that the version states, and `overrule` ones that it may never have
-// had.
+// had. `restore` counts back among the version's own revisions.
 type Action =
   | add(Language)
   | correct(Language)
@@ -88,6 +88,10 @@ type Action =
   | catch_up
   | settle
   | withdraw(Language)
+  | reword(Language)
+  | restore(Language, Back)
+
+type Back = Int where 0 <= it <= 3
 
 fn Place.act(edit self, staff: TestClient, action: Action) {
   match action {
@@ -104,7 +108,31 @@ fn Place.act(edit self, staff: TestClient, action: Action) {
       @model.compatible.push(@model.standing())
     }
     :withdraw(language) => @withdraw(staff, language)
+    :reword(language) => if @model.revision(language) > 0 {
+      form = scenes.wording(language.name, @model.revision(language))
+      @send(staff, language, form, model => model.add_text(language))
+    }
+    :restore(language, back) => @restore(staff, language, back)
   }
+}
+
+// A text comes back with the warning that it came with, however often it has been restored.
+fn Place.restore(edit self, caller: TestClient, language: Language, back: Back) {
+  own = List
+    .filled_by(@replies.size, at => at + 1)
+    .filter(revision => @model.revisions[revision - 1].language == language)
+  from = own.last_items(back + 1).first() else return
+  reply =
+    caller.post("{@path()}/edits", scenes.restore(language.name, @model.revision(language), from))
+  if not @model.can_restore(from) {
+    expect reply.text_at("error") == "facts_changed"
+    return
+  }
+
+  outcome = json.decode<Outcome>(reply.body)
+  expect outcome == Outcome { dropped: @replies[from - 1].dropped, unseen: [] }
+  @model.add_text(language)
+  @replies.push(outcome)
 }
 
 // Withdraws the latest two facts that a version has translated, with a reason that's used nowhere
@@ -156,6 +184,8 @@ fn Place.send(
     origin: @model.revisions[number - 1].language,
     summary: "News {number}",
   })
+
+  @replies.push(outcome)
 }
 
 // Returns two sections in each of three new pharmacies, in the order that they're listed in.
@@ -255,6 +285,22 @@ test "any edit has just the right warnings, and any source just the replaced fac
       assignment = Assignment { reads: [source], writes: [:de, :fr, :it, :rm] }
       give(admin, admin, assignment)
       expect all_pages<Work>(admin, "/work", 1).first() == place.work(assignment)
+    }
+  })
+}
+
+// Few of those actions restore a correction. These start from one that every version has taken in,
+// and end by taking each version back through its texts.
+test "whatever came before, a restore has just the right warnings" (actions: History) {
+  set_time_limit(5m)
+  with_server(() => {
+    admin = log_in("chief")
+    var place = add_shared_place(admin)
+    for action in [Action.correct(:de), :catch_up] { place.act(admin, action) }
+    for action in actions { place.act(admin, action) }
+
+    for language in Language.all {
+      for back in [0, 2, 3, 1] { place.restore(admin, language, back) }
     }
   })
 }

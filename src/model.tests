@@ -129,7 +129,7 @@ pub fn Model.revision(self, language: Language) -> Int {
 }
 
 // Whether a text has all that its version includes, and states nothing that it has since dropped.
-fn Model.can_restore(self, revision: Int) -> Bool {
+pub fn Model.can_restore(self, revision: Int) -> Bool {
   Revision { language, known, .. } = @revisions[revision - 1]
   (past, stated) = (Model { revisions: copy @revisions[..revision] }, @still_stated(language))
   @standing().all(fact => @is_sound(known, fact) or not @includes(language, fact))
@@ -162,6 +162,11 @@ pub fn Model.add_fact(edit self, language: Language, replaces: List<Int>) {
   var known = @known(language)
   known[@revisions.size + 1] = []
   @revisions.push(Revision { language, known, is_fact: true, replaces, lacked: @lacking(language) })
+}
+
+// Follows a wording fix or a restore.
+pub fn Model.add_text(edit self, language: Language) {
+  @revisions.push(Revision { language, known: @known(language) })
 }
 
 pub fn Model.add_translation(edit self, language: Language, source_revision: Int, facts: [Int]) {
@@ -212,9 +217,7 @@ fn take_step(edit section: Section, edit model: Model, step: Step) {
     :reword(language) => {
       is_valid = model.revisions.any(revision => revision.language == language)
       expect accepts(edit section, language, :wording) == is_valid
-      if is_valid {
-        model.revisions.push(Revision { language, known: model.known(language) })
-      }
+      if is_valid { model.add_text(language) }
     }
     :translate(language, source, picks) => {
       translate(
@@ -252,7 +255,7 @@ fn restore(edit section: Section, edit model: Model, from_revision: Int) -> Bool
   expect fits == model.can_restore(from_revision)
   if fits {
     _ = make(edit section, language, :restore(Restore { from_revision }))
-    model.revisions.push(Revision { language, known: model.known(language) })
+    model.add_text(language)
   }
 
   fits
