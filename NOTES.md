@@ -12,7 +12,7 @@
 6. A translator sees all of their outstanding work, and is only sent to a source that they can read.
 7. Only a pharmacy's own staff and the admins change its facts, and an accepted edit is never lost or rewritten.
 8. Whichever correction a translator carries over, they're told everything in their text that it replaces.
-9. Nobody is told to drop a fact that their version has already had corrected.
+9. Nobody is told to drop a fact that their version has already had corrected, except in the reply to a restore.
 10. A current version states no replaced fact.
 11. A translator edits only the languages that they write, unless they're also that pharmacy's staff.
 12. A text or a fact changes, and a version gains a fact, only by an edit that's in the history.
@@ -29,6 +29,7 @@
 23. A reader is always shown which replaced facts a version still states.
 24. A removed account can do nothing. Nobody removes another's account but an admin who outranks them.
 25. Nobody ends a standing fact that their version lacked without being told which.
+26. A restored text comes back with the `dropped` of the edit that wrote it.
 
 ## Other rules that a user would notice
 - A fact stands until a later fact names it as replaced. Taking a fact back is itself a new fact, since the texts that state it have to change.
@@ -41,7 +42,7 @@
 - A withdrawal isn't an edit, so it has no revision and isn't in the list of edits. It changes no text, no conflict and nothing that a version still states, and can't be undone.
 - A withdrawn fact is lacking like any other, until a new translation brings it back to that one version. So it's `unseen` if that version replaces it. No revision that lost it can be its source again.
 - A withdrawal whose facts are wrong in several ways gets `not_standing` before `not_translated`, whatever their order.
-- A restore changes nothing about what its version includes, lacks or still states, so its `dropped` is empty. It may go back past a fact that has since been replaced or withdrawn, and readers and translators are still warned of that fact, though the text no longer has it.
+- A restore changes nothing about what its version includes, lacks or still states, whatever its `dropped` is. It may go back past a fact that has since been replaced or withdrawn, and readers and translators are still warned of that fact, though the text no longer has it.
 - Whether a restore gets `facts_changed` goes by what the edits declared, and not by their words. So it's refused even if a later translation left the text as it was, and that later revision can be restored instead.
 - Translating both sides of a conflict into one text doesn't settle it.
 - A conflict is listed once, at the later of its two facts. A reconciliation isn't an edit, so it has no revision and isn't in the list of edits. It can't be undone.

@@ -178,7 +178,11 @@ fn make_edit(
 
     var row = state.sections.get((pharmacy, section)) else Section()
     new = to_edit(form, state, pharmacy, section, row)
-    outcome = apply_and_report(edit row, new) catch refusal { fail to_error(refusal) }
+    var outcome = apply_and_report(edit row, new) catch refusal { fail to_error(refusal) }
+    if new.change is :restore(Restore { from_revision }) {
+      outcome.dropped = state.dropped_with_text(pharmacy, section, new.language, from_revision)
+    }
+
     state.save_edit(pharmacy, section, row, SavedEdit {
       content: new,
       author: tx.user_id,

@@ -136,6 +136,17 @@ pub fn Model.can_restore(self, revision: Int) -> Bool {
     and past.still_stated(language).all(fact => stated.has(fact))
 }
 
+// Expects the stored history to say what each revision dropped.
+pub fn Model.expect_same_dropped(self, stored: State) {
+  var stated = per_language(_ => List<Int>())
+  for at, revision in @revisions {
+    left = Model { revisions: copy @revisions[..at + 1] }.still_stated(revision.language)
+    expect stored.dropped_with_text("chur", "access", revision.language, at + 1)
+      == stated.at(revision.language).filter(fact => not left.has(fact))
+    stated.at(revision.language) = left
+  }
+}
+
 // Returns a store with these revisions as the history of "access" in "chur". Their texts, bases and
 // source revisions are made up.
 fn Model.stored(self) -> State {
@@ -312,15 +323,17 @@ test "a section agrees with its whole history" (steps: Steps, reads: [Language; 
     expect_agreement(section, model, reads)
   }
 
-  expect_same_restorable(section, model)
+  expect_same_restores(section, model)
 }
 
-fn expect_same_restorable(section: Section, model: Model) {
+fn expect_same_restores(section: Section, model: Model) {
   stored = model.stored()
   for at, revision in model.revisions {
     expect stored.can_restore("chur", "access", section, revision.language, at + 1)
       == model.can_restore(at + 1)
   }
+
+  model.expect_same_dropped(stored)
 }
 
 fn expect_agreement(section: Section, model: Model, reads: [Language]) {
@@ -382,7 +395,7 @@ test "however translations are withdrawn and redone, a section agrees with its w
     expect_agreement(section, model, reads)
   }
 
-  expect_same_restorable(section, model)
+  expect_same_restores(section, model)
 }
 
 // Few of those steps correct a fact twice. These do little else, and are never refused. A pick
@@ -449,7 +462,7 @@ test "however corrections fork and join, the texts that can be restored follow t
 ) {
   var (section, model) = shared_start()
   for step in steps { _ = take_correction(edit section, edit model, step) }
-  expect_same_restorable(section, model)
+  expect_same_restores(section, model)
 }
 
 // This doesn't ask the model what's outdated. Each text is kept as a list of the facts that it

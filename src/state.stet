@@ -10,7 +10,7 @@ import ./sections {
 }
 import ./texts { Line }
 
-part restoring, validity
+part restoring, undoing, validity
 
 // A pharmacy's name and address are the same in every language.
 pub data Pharmacy { name: Line, address: Line }

@@ -250,6 +250,8 @@ test "what's restored from any old history agrees with the model" (steps: OldSte
     old_state.history.insert(("chur", "access", model.revisions.size), saved)
   }
 
+  model.expect_same_dropped(old_state)
+
   restored = replay(old_state, ("chur", "access"))
   numbers = List.filled_by(model.revisions.size, at => at + 1)
   for language in Language.all {
