@@ -129,3 +129,40 @@ test "a restored translation repeats what it dropped, and not what had gone befo
     expect chur.staff.post(chur.edits(), restore("fr", 9, 8)).json_at("dropped") == "[1,3]"
   })
 }
+
+// German has stated fact 1, French has translated it (2), and a wording fix has made that "asdf"
+// (3). Italian has translated the fact from revision 3 (4), and Romansh from revision 4 (5).
+pub fn expect_copies_named(chur: Directory, name: Str = "access") {
+  first = chur.staff.post(chur.edits(name), restore("fr", 3, 2))
+  expect first.json_at("copies") == `[{"language":"it","facts":[1]}]`
+  expect of_versions(chur, "current", name) == ["true", "true", "true", "true"]
+
+  expect chur.staff.post(chur.withdrawals(name), withdrawal("it", 4, [1])).json_at("reopened")
+    == `[{"language":"it","facts":[1]},{"language":"rm","facts":[1]}]`
+  expect chur.staff.post(chur.edits(name), restore("fr", 6, 2)).json_at("copies") == "[]"
+
+  chur.make([translation("it", 4, 7, [1])], name)
+  expect chur.staff.post(chur.edits(name), restore("fr", 7, 2)).json_at("copies") == "[]"
+}
+
+test "a restore names the versions that were translated straight from a text that it undoes" {
+  with_directory(chur => {
+    chur.make([fact("de", 0, "Rampe"), translation("fr", 0, 1, [1]), wording("fr", 2, "asdf")])
+    chur.make([translation("it", 0, 3, [1]), translation("rm", 0, 4, [1])])
+    expect_copies_named(chur)
+  })
+}
+
+test "a copy goes by the revision that was read, and has just the facts that stand" {
+  with_directory(chur => {
+    chur.make([fact("fr", 0, "Rampe"), fact("fr", 1, "18:00"), fact("fr", 2, "Ascenseur")])
+    chur.make([wording("fr", 3, "asdf"), translation("rm", 0, 4, [3, 2, 1])])
+    chur.make([translation("it", 0, 2, [1]), translation("it", 6, 4, [3])])
+    chur.make([translation("de", 0, 3, [1, 2, 3]), fact("de", 8, "19:00", replaces: [2])])
+    chur.make([wording("rm", 5), wording("fr", 4, "Ascenseur")])
+
+    // The slip is undone, though it was mended by hand before this.
+    expect chur.staff.post(chur.edits(), restore("fr", 11, 3)).json_at("copies")
+      == `[{"language":"it","facts":[3]},{"language":"rm","facts":[1,3]}]`
+  })
+}
