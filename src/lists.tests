@@ -7,6 +7,7 @@ import ./languages { Language }
 import ./model { Model }
 import ./paging { Page }
 import ./scenes { add_pharmacy, assign, fact, log_in, sign_up, translation, with_server }
+import ./sections { Reopened }
 
 with scenarios
 
@@ -33,7 +34,7 @@ data Source {
 
 data Dispute is Json { pharmacy: Text, section: Text, facts: List<Contested> }
 data Contested { fact: Int, conflicts_with: List<Int> }
-data Outcome is Json { dropped: List<Int>, unseen: List<Unseen> }
+data Outcome is Json { dropped: List<Int>, unseen: List<Unseen>, copies: List<Reopened> }
 data Unseen { fact: Int, origin: Language, summary: Text }
 
 // One section of one pharmacy. `replies` has the reply to each revision.
@@ -110,7 +111,7 @@ fn Place.act(edit self, staff: TestClient, action: Action) {
     :withdraw(language) => @withdraw(staff, language)
     :reword(language) => if @model.revision(language) > 0 {
       form = scenes.wording(language.name, @model.revision(language))
-      @send(staff, language, form, model => model.add_text(language))
+      @send(staff, language, form, model => model.add_text(language, "reworded"))
     }
     :restore(language, back) => @restore(staff, language, back)
   }
@@ -130,8 +131,9 @@ fn Place.restore(edit self, caller: TestClient, language: Language, back: Back) 
   }
 
   outcome = json.decode<Outcome>(reply.body)
-  expect outcome == Outcome { dropped: @replies[from - 1].dropped, unseen: [] }
-  @model.add_text(language)
+  expect outcome
+    == Outcome { dropped: @replies[from - 1].dropped, unseen: [], copies: @model.copies(from) }
+  @model.add_text(language, @model.revisions[from - 1].text)
   @replies.push(outcome)
 }
 
@@ -185,6 +187,7 @@ fn Place.send(
     summary: "News {number}",
   })
 
+  expect outcome.copies.is_empty()
   @replies.push(outcome)
 }
 
@@ -289,15 +292,16 @@ test "any edit has just the right warnings, and any source just the replaced fac
   })
 }
 
-// Few of those actions restore a correction. These start from one that every version has taken in,
-// and end by taking each version back through its texts.
+// Few of those actions restore a correction, or undo a text that was translated. These start from a
+// correction that has gone through a French slip, and end by taking each version back through its
+// texts.
 test "whatever came before, a restore has just the right warnings" (actions: History) {
   set_time_limit(5m)
   with_server(() => {
     admin = log_in("chief")
     var place = add_shared_place(admin)
-    for action in [Action.correct(:de), :catch_up] { place.act(admin, action) }
-    for action in actions { place.act(admin, action) }
+    slip: List<Action> = [:correct(:de), :carry(:fr, :de), :reword(:fr), :carry(:it, :fr)]
+    for action in slip + actions { place.act(admin, action) }
 
     for language in Language.all {
       for back in [0, 2, 3, 1] { place.restore(admin, language, back) }

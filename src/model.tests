@@ -8,14 +8,16 @@ import ./state as store { SavedEdit, State }
 
 // `known` has each fact that the text has ever taken in, with the translations that it last came
 // through, by their revisions. `lacked` is what a new fact's version lacked at the time, and
-// `source` is the language that a translation was made from.
+// `source` is the language that a translation was made from, at its `source_revision`.
 pub data Revision {
   language: Language,
+  text: Text,
   known: Map<Int, List<Int>>,
   is_fact: Bool = false,
   replaces: List<Int> = [],
   lacked: List<Int> = [],
   source: Language? = none,
+  source_revision: Int = 0,
 }
 
 // The translation with this revision was withdrawn for one fact.
@@ -136,6 +138,25 @@ pub fn Model.can_restore(self, revision: Int) -> Bool {
     and past.still_stated(language).all(fact => stated.has(fact))
 }
 
+// What each version has by a translation from a revision that restoring this one would undo.
+pub fn Model.copies(self, from_revision: Int) -> List<Reopened> {
+  Revision { language, text, .. } = @revisions[from_revision - 1]
+  undone = List.filled_by(@revisions.size, at => at + 1).filter(number => {
+    revision = @revisions[number - 1]
+    revision.language == language and number > from_revision and revision.text != text
+  })
+
+  Language.all
+    .map(version => Reopened {
+      language: version,
+      facts: @translated(version).filter(fact => {
+        last = @known(version)[fact].last() else panic("it was translated")
+        undone.has(@revisions[last - 1].source_revision)
+      }),
+    })
+    .filter(copied => not copied.facts.is_empty())
+}
+
 // Expects the stored history to say what each revision dropped.
 pub fn Model.expect_same_dropped(self, stored: State) {
   var stated = per_language(_ => List<Int>())
@@ -172,19 +193,20 @@ fn Model.stored(self) -> State {
 pub fn Model.add_fact(edit self, language: Language, replaces: List<Int>) {
   var known = @known(language)
   known[@revisions.size + 1] = []
-  @revisions.push(Revision { language, known, is_fact: true, replaces, lacked: @lacking(language) })
+  (text, lacked) = ("News {@revisions.size + 1}", @lacking(language))
+  @revisions.push(Revision { language, text, known, is_fact: true, replaces, lacked })
 }
 
 // Follows a wording fix or a restore.
-pub fn Model.add_text(edit self, language: Language) {
-  @revisions.push(Revision { language, known: @known(language) })
+pub fn Model.add_text(edit self, language: Language, take text: Text) {
+  @revisions.push(Revision { language, text, known: @known(language) })
 }
 
 pub fn Model.add_translation(edit self, language: Language, source_revision: Int, facts: [Int]) {
   var known = @known(language)
   source = @revisions[source_revision - 1]
   for fact in facts { known[fact] = source.known[fact] + [@revisions.size + 1] }
-  @revisions.push(Revision { language, known, source: source.language })
+  @revisions.push(Revision { language, text: "in {language}", known, source: source.language, source_revision })
 }
 
 // Returns what each version lacks now and didn't before.
@@ -228,7 +250,7 @@ fn take_step(edit section: Section, edit model: Model, step: Step) {
     :reword(language) => {
       is_valid = model.revisions.any(revision => revision.language == language)
       expect accepts(edit section, language, :wording) == is_valid
-      if is_valid { model.add_text(language) }
+      if is_valid { model.add_text(language, "reworded") }
     }
     :translate(language, source, picks) => {
       translate(
@@ -266,7 +288,7 @@ fn restore(edit section: Section, edit model: Model, from_revision: Int) -> Bool
   expect fits == model.can_restore(from_revision)
   if fits {
     _ = make(edit section, language, :restore(Restore { from_revision }))
-    model.add_text(language)
+    model.add_text(language, model.revisions[from_revision - 1].text)
   }
 
   fits
