@@ -30,6 +30,7 @@
 24. A removed account can do nothing. Nobody removes another's account but an admin who outranks them.
 25. Nobody ends a standing fact that their version lacked without being told which.
 26. A restored text comes back with the `dropped` of the edit that wrote it.
+27. Whoever restores a text is told of each standing fact that a version has straight from a text which that undoes.
 
 ## Other rules that a user would notice
 - A fact stands until a later fact names it as replaced. Taking a fact back is itself a new fact, since the texts that state it have to change.
@@ -43,6 +44,7 @@
 - A withdrawn fact is lacking like any other, until a new translation brings it back to that one version. So it's `unseen` if that version replaces it. No revision that lost it can be its source again.
 - A withdrawal whose facts are wrong in several ways gets `not_standing` before `not_translated`, whatever their order.
 - A restore changes nothing about what its version includes, lacks or still states, whatever its `dropped` is. It may go back past a fact that has since been replaced or withdrawn, and readers and translators are still warned of that fact, though the text no longer has it.
+- A copy is named by every restore that undoes the text it came from, until its fact is withdrawn or replaced. Rewording the copy doesn't end that.
 - Whether a restore gets `facts_changed` goes by what the edits declared, and not by their words. So it's refused even if a later translation left the text as it was, and that later revision can be restored instead.
 - Translating both sides of a conflict into one text doesn't settle it.
 - A conflict is listed once, at the later of its two facts. A reconciliation isn't an edit, so it has no revision and isn't in the list of edits. It can't be undone.

@@ -105,7 +105,7 @@ test "staff who replace a fact that their version lacks are told what it had rep
     expect chur.staff.post(chur.edits(), fact(language, base, "20:00", replaces: [3])).body
       == `{"revision":4,"current":true,"lacks":[],"conflicts_with":[],"dropped":`
         + dropped
-        + `,"unseen":[{"fact":3,"origin":"fr","summary":"19:00"}]}`
+        + `,"unseen":[{"fact":3,"origin":"fr","summary":"19:00"}],"copies":[]}`
   })
 }
 

@@ -101,7 +101,8 @@ fn to_edit(form: EditForm, state: State, pharmacy: Str, section: Str, row: Secti
 }
 
 // What the edit left its version lacking, the facts that a new one is in conflict with, those that
-// the version no longer states, and those that it ended though the version lacked them.
+// the version no longer states, and those that it ended though the version lacked them. For a
+// restore, `dropped` and `copies` come from the history (undoing.stet).
 data Outcome is Json {
   revision: Int,
   current: Bool,
@@ -109,6 +110,7 @@ data Outcome is Json {
   conflicts_with: List<Int>,
   dropped: List<Int>,
   unseen: List<UnseenFact>,
+  copies: List<Reopened>,
 }
 
 data UnseenFact { fact: Int, origin: Language, summary: Text }
@@ -162,6 +164,7 @@ inline fn apply_and_report(edit section: Section, new: Edit) -> Outcome {
     },
     dropped: stated.filter(number => not section.statements.states(new.language, number)),
     unseen,
+    copies: [],
   }
 }
 
@@ -181,6 +184,7 @@ fn make_edit(
     var outcome = apply_and_report(edit row, new) catch refusal { fail to_error(refusal) }
     if new.change is :restore(Restore { from_revision }) {
       outcome.dropped = state.dropped_with_text(pharmacy, section, new.language, from_revision)
+      outcome.copies = state.copies_undone(pharmacy, section, row, from_revision)
     }
 
     state.save_edit(pharmacy, section, row, SavedEdit {

@@ -8,11 +8,11 @@ with scenarios
 test "staff state a fact, and a translator carries it on" {
   with_directory(chur => {
     expect chur.staff.post(chur.edits(), fact("rm", 0, "Rampa")).body
-      == `{"revision":1,"current":true,"lacks":[],"conflicts_with":[],"dropped":[],"unseen":[]}`
+      == `{"revision":1,"current":true,"lacks":[],"conflicts_with":[],"dropped":[],"unseen":[],"copies":[]}`
     expect chur.translator.post(chur.edits(), translation("it", 0, 1, [1])).int_at("revision") == 2
     expect chur.translator.post(chur.edits(), wording("it", 2)).json_at("current") == "true"
     expect chur.staff.post(chur.edits(), fact("fr", 0, "Escalier")).body
-      == `{"revision":4,"current":false,"lacks":[1],"conflicts_with":[1],"dropped":[],"unseen":[]}`
+      == `{"revision":4,"current":false,"lacks":[1],"conflicts_with":[1],"dropped":[],"unseen":[],"copies":[]}`
   })
 }
 

@@ -168,21 +168,21 @@ pub fn Model.expect_same_dropped(self, stored: State) {
   }
 }
 
-// Returns a store with these revisions as the history of "access" in "chur". Their texts, bases and
-// source revisions are made up.
+// Returns a store with these revisions as the history of "access" in "chur". Their bases are made
+// up, and a restore is stored as a wording fix.
 fn Model.stored(self) -> State {
   var stored = State {}
   for at, revision in @revisions {
     change: Change = if revision.source is some(source) {
       facts = revision.known.keys().filter(fact => revision.known[fact].last() == at + 1)
-      :translation(Translation { source, source_revision: 0, facts })
+      :translation(Translation { source, source_revision: revision.source_revision, facts })
     } else if revision.is_fact {
       :fact(NewFact { summary: "news", replaces: revision.replaces })
     } else {
       :wording
     }
 
-    content = Edit { language: revision.language, base: 0, text: "text", change }
+    content = Edit { language: revision.language, base: 0, text: revision.text, change }
     saved = SavedEdit { content, author: "ann", at: Moment.epoch() }
     stored.history.insert(("chur", "access", at + 1), saved)
   }
@@ -206,7 +206,13 @@ pub fn Model.add_translation(edit self, language: Language, source_revision: Int
   var known = @known(language)
   source = @revisions[source_revision - 1]
   for fact in facts { known[fact] = source.known[fact] + [@revisions.size + 1] }
-  @revisions.push(Revision { language, text: "in {language}", known, source: source.language, source_revision })
+  @revisions.push(Revision {
+    language,
+    text: "in {language}",
+    known,
+    source: source.language,
+    source_revision,
+  })
 }
 
 // Returns what each version lacks now and didn't before.
@@ -353,6 +359,7 @@ fn expect_same_restores(section: Section, model: Model) {
   for at, revision in model.revisions {
     expect stored.can_restore("chur", "access", section, revision.language, at + 1)
       == model.can_restore(at + 1)
+    expect stored.copies_undone("chur", "access", section, at + 1) == model.copies(at + 1)
   }
 
   model.expect_same_dropped(stored)

@@ -44,7 +44,7 @@ test "a restore brings a text back as the next revision, and the slip stays list
     reply = chur.staff.post(chur.edits(), restore("fr", 3, 2))
     expect reply.status() == 201
     expect reply.body
-      == `{"revision":4,"current":true,"lacks":[],"conflicts_with":[],"dropped":[],"unseen":[]}`
+      == `{"revision":4,"current":true,"lacks":[],"conflicts_with":[],"dropped":[],"unseen":[],"copies":[]}`
 
     expect reads(chur, "fr") == "4: {ramp}" and reads(chur, "de") == "1: Eingang mit Rampe."
     expect of_versions(chur, "current") == ["true", "true", "false", "false"]
@@ -91,7 +91,7 @@ test "a stale version can be restored, and lacks what it did" {
   with_slip(chur => {
     chur.make([fact("de", 1, "Lift")])
     expect chur.staff.post(chur.edits(), restore("fr", 3, 2)).body
-      == `{"revision":5,"current":false,"lacks":[4],"conflicts_with":[],"dropped":[],"unseen":[]}`
+      == `{"revision":5,"current":false,"lacks":[4],"conflicts_with":[],"dropped":[],"unseen":[],"copies":[]}`
 
     work = french_work(chur)
     expect work.int_at("items.0.tasks.0.base") == 5 and work.text_at("items.0.tasks.0.text") == ramp

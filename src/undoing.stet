@@ -55,3 +55,43 @@ fn State.dropped_by(
 
   dropped.reversed()
 }
+
+// Returns the standing facts that each version has by a translation straight from a revision which
+// is undone by going back to this one.
+pub fn State.copies_undone(
+  self,
+  pharmacy: Str,
+  name: Str,
+  section: Section,
+  from_revision: Int,
+) -> List<Reopened> {
+  restored = @history.get((pharmacy, name, from_revision))?.content
+    else panic("every edit is in the history")
+  Language.all.filter_map(language => {
+    facts = section.facts.keys().filter(number => {
+      section.facts[number].translation_into(language) is some(revision)
+        and @has_read_undone(pharmacy, name, revision, from_revision, restored)
+    })
+
+    if facts.is_empty() { none } else { Reopened { language, facts } }
+  })
+}
+
+// Whether one translation was made from a later revision of the restored version, with another
+// text.
+fn State.has_read_undone(
+  self,
+  pharmacy: Str,
+  name: Str,
+  revision: Int,
+  from_revision: Int,
+  restored: Edit,
+) -> Bool {
+  change = @history.read((pharmacy, name, revision), saved => saved.content.change)
+  some(:translation(translation)) = change else panic("each credit's edit is in the history")
+  if translation.source_revision <= from_revision { return false }
+
+  @history.read((pharmacy, name, translation.source_revision), source => {
+    source.content.language == restored.language and source.content.text != restored.text
+  }) else panic("every edit is in the history")
+}

@@ -68,7 +68,7 @@ test "staff who end a fact that their version lacked are told which" {
     expect correct_hours(chur, [3]).body
       == `{"revision":4,"current":true,"lacks":[],"conflicts_with":[],"dropped":[],"unseen":`
         + closed_ramp
-        + `}`
+        + `,"copies":[]}`
   })
 }
 

@@ -127,7 +127,7 @@ test "only a new translation brings a fact back, and never from a revision that 
     expect chur.translator.post(chur.edits(), wording("it", 3)).json_at("lacks") == "[1]"
     unchanged = translation("fr", 5, 1, [1]).replace("in fr", "reworded")
     expect chur.staff.post(chur.edits(), unchanged).body
-      == `{"revision":7,"current":true,"lacks":[],"conflicts_with":[],"dropped":[],"unseen":[]}`
+      == `{"revision":7,"current":true,"lacks":[],"conflicts_with":[],"dropped":[],"unseen":[],"copies":[]}`
     expect of_versions(chur, "lacks") == ["[]", "[]", "[1]", "[1]"]
     expect of_versions(chur, "withdrawn") == ["[]", "[]", "[1]", "[1]"]
 
