@@ -8,6 +8,7 @@ import ./model { Model }
 import ./scenes { Directory, fact, log_in, restore, translation, withdrawal }
 import ./sections { Change, Edit, NewFact, Reopened, Translation }
 import ./state { SavedEdit }
+import ./warnings
 
 with scenarios
 
@@ -178,6 +179,38 @@ test "an old text isn't restored if it states a fact that its version has droppe
     }
 
     chur.make([restore("fr", 7, 6)])
+  })
+}
+
+// Each release wrote one of these folders. It has two admins, and the sections that these checks in
+// warnings.tests start from.
+const first_release_warnings = embed "../test/first-release-warnings/"
+const second_release_warnings = embed "../test/second-release-warnings/"
+const third_release_warnings = embed "../test/third-release-warnings/"
+const fourth_release_warnings = embed "../test/fourth-release-warnings/"
+const fifth_release_warnings = embed "../test/fifth-release-warnings/"
+
+test "an earlier release's edits give the same warnings, and a new admin outranks its admins" {
+  files = match each(1..=5) {
+    1 => first_release_warnings
+    2 => second_release_warnings
+    3 => third_release_warnings
+    4 => fourth_release_warnings
+    else => fifth_release_warnings
+  }
+
+  with_data(files, () => {
+    start([])
+    chur = old_directory()
+    warnings.expect_wrong_hours_shown(chur)
+    warnings.expect_dropped_repeated(chur, "hours")
+    warnings.expect_copies_named(chur, "slip")
+
+    listed = chur.admin.get("/members")
+    for at in 0..2 {
+      expect listed.json_at("items.{at}.is_admin") == "true"
+      expect chur.admin.delete("/members/{listed.text_at("items.{at}.id")}").status() == 204
+    }
   })
 }
 

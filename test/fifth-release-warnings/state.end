@@ -1,0 +1,3 @@
+
+1610512168 8199 6 3 7531
+

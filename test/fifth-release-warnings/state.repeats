@@ -1,0 +1,1 @@
+g»R@'Ч—Ё¦ј/FјЪ©GѓуRЖDn#ў2µu•­эщу

@@ -1,0 +1,1 @@
+µ·)O[¦#A)їЮ"–FщK‚ZХeЮДҐѓ(goб`Удwj

@@ -1,0 +1,3 @@
+
+634141628 7727 6 3 7058
+8

@@ -1,0 +1,2 @@
+›
+du[э0OҐ8Ч~!ВЃ)ИЃхэеµЌж?SцSвСюJ
