@@ -168,6 +168,24 @@ inline fn apply_and_report(edit section: Section, new: Edit) -> Outcome {
   }
 }
 
+// A restore's `dropped` may lie far back in the history. That's never rewritten, so it's read ahead
+// of the change, which holds up other writers and has a time limit. This returns none if the caller
+// has no right to the revision yet, or it isn't there yet.
+fn read_dropped_ahead(
+  caller: SignedIn<Text>,
+  request: Request,
+  pharmacy: Str,
+  section: Str,
+  form: EditForm,
+) -> List<Int>? {
+  :restore(RestoreForm { language, from_revision, .. }) = form else return none
+  database.read(request, state => {
+    if not is_allowed(form, state.rights(caller.id, caller.role), pharmacy) { return none }
+    if not state.history.has((pharmacy, section, from_revision)) { return none }
+    some(state.dropped_with_text(pharmacy, section, language, from_revision))
+  })
+}
+
 fn make_edit(
   caller: SignedIn<Text>,
   request: Request,
@@ -175,6 +193,7 @@ fn make_edit(
   section: SectionName,
   form: EditForm,
 ) -> Response {
+  dropped_ahead = read_dropped_ahead(caller, request, pharmacy, section, form)
   database.write(request, caller, (state, tx) => {
     if not state.pharmacies.has(pharmacy) { fail error.not_found() }
     if not is_allowed(form, state.rights(tx.user_id, tx.role), pharmacy) { fail error.forbidden() }
@@ -183,7 +202,8 @@ fn make_edit(
     new = to_edit(form, state, pharmacy, section, row)
     var outcome = apply_and_report(edit row, new) catch refusal { fail to_error(refusal) }
     if new.change is :restore(Restore { from_revision }) {
-      outcome.dropped = state.dropped_with_text(pharmacy, section, new.language, from_revision)
+      outcome.dropped =
+        dropped_ahead else state.dropped_with_text(pharmacy, section, new.language, from_revision)
       outcome.copies = state.copies_undone(pharmacy, section, row, from_revision)
     }
 

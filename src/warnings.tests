@@ -1,4 +1,5 @@
 // What readers and authors are warned of.
+import tasks
 import server/scenarios { Reply, anonymous }
 import ./scenes {
   Directory, fact, of_versions, restore, translation, with_directory, withdrawal, wording,
@@ -164,5 +165,21 @@ test "a copy goes by the revision that was read, and has just the facts that sta
     // The slip is undone, though it was mended by hand before this.
     expect chur.staff.post(chur.edits(), restore("fr", 11, 3)).json_at("copies")
       == `[{"language":"it","facts":[3]},{"language":"rm","facts":[1,3]}]`
+  })
+}
+
+test "a restore that races the edit which it names has that edit's warning, if it's accepted" {
+  with_directory(chur => {
+    chur.make([fact("de", 0, "18:00")])
+    forms = [fact("de", 1, "19:00", replaces: [1]), restore("de", 2, 2)]
+    replies =
+      simulate(only: [], () => tasks.map(forms, form => chur.staff.post(chur.edits(), form)))
+
+    expect replies[0].json_at("dropped") == "[1]"
+    if replies[1].status() == 201 {
+      expect replies[1].json_at("dropped") == "[1]"
+    } else {
+      expect replies[1].text_at("error") == "stale_base"
+    }
   })
 }
