@@ -7,7 +7,15 @@ import web
 
 data Joined is Json { token: Text }
 data Row is Json { id: Text }
-data Outcome is Json { revision: Int, dropped: List<Int> }
+
+data Outcome is Json {
+  revision: Int,
+  dropped: List<Int>,
+  unseen: List<Unseen>,
+  copies: List<Reopened>,
+}
+
+data Unseen { fact: Int, summary: Text }
 data Withdrawn is Json { reopened: List<Reopened> }
 data Reopened is Json { language: Text, facts: List<Int> }
 
@@ -105,9 +113,17 @@ fn check_longest_warnings(api: web.Client, pharmacy: Str, cursor: Str) {
   stated = List.filled_by(most_facts, at => at + 1)
   check(outdated.decode<List<Int>>() == stated, "Italian's old facts should all be outdated")
 
+  entry = json.parse(api.get("/pharmacies/{pharmacy}/versions/it").body)
+  public = entry.at("sections").item(1).at("outdated")
+  check(public.decode<List<Int>>() == stated, "readers should be shown them all")
+
   form = fact([german]).put("language", "it").put("base", italian).put("text", "text").finish()
   outcome = api.post_json<Outcome>("/pharmacies/{pharmacy}/sections/times/edits", form)
   check(outcome.dropped == stated, "one edit should drop them all")
+
+  again = restore("it", outcome.revision, outcome.revision)
+  repeated = api.post_json<Outcome>("/pharmacies/{pharmacy}/sections/times/edits", again)
+  check(repeated.dropped == stated, "its restore should repeat them all")
 }
 
 // German fills a section, and each fact goes through the other three languages by a translation of
@@ -174,6 +190,52 @@ fn check_largest_restore(api: web.Client, pharmacy: Str) {
   }
 }
 
+// German fills a section with the summaries that are longest in JSON, and then spoils its text. The
+// other three translate every fact from that, and a restore names them all. French then has its
+// translation withdrawn, and replaces every fact unseen.
+fn check_largest_replies(api: web.Client, pharmacy: Str) {
+  edits: Url = "/pharmacies/{pharmacy}/sections/warnings/edits"
+  (summary, facts) = ("!" + "\u{1}".repeat(499), List.filled_by(most_facts, at => at + 1))
+  for base in 0..most_facts {
+    change = json.object().put("kind", "fact").put("summary", summary)
+    _ = api.post_json<Outcome>(edits, longest("de", base, "a", change))
+  }
+
+  slip = most_facts + 1
+  _ = api.post_json<Outcome>(
+    edits,
+    longest("de", most_facts, "b", json.object().put("kind", "wording")),
+  )
+  for language in languages[1..] {
+    change =
+      json.object().put("kind", "translation").put("source_revision", slip).put("facts", facts)
+    _ = api.post_json<Outcome>(edits, longest(language, 0, "b", change))
+  }
+
+  copies = api.post_json<Outcome>(edits, restore("de", slip, most_facts)).copies
+  check(
+    copies == languages[1..].map(language => Reopened { language, facts }),
+    "each copy should be named",
+  )
+
+  form =
+    json.object().put("language", "fr").put("base", slip + 1).put("facts", facts).put("reason", "b")
+  _ = api.post_json<Withdrawn>(
+    "/pharmacies/{pharmacy}/sections/warnings/withdrawals",
+    form.finish(),
+  )
+  unseen = api.post_json<Outcome>(edits, longest("fr", slip + 1, "c", fact(facts))).unseen
+  check(
+    unseen == facts.map(number => Unseen { fact: number, summary }),
+    "each fact should be unseen",
+  )
+}
+
+// Returns an edit with the longest text, which differs from the others only in its last character.
+fn longest(language: Str, base: Int, last: Str, take change: json.Writer) -> Text {
+  change.put("language", language).put("base", base).put("text", "💊".repeat(9_999) + last).finish()
+}
+
 fn restore(language: Str, base: Int, from_revision: Int) -> Text {
   json.object()
     .put("kind", "restore")
@@ -225,6 +287,7 @@ fn main() {
   check_longest_warnings(api, pharmacy, work.at("next").text())
   check_largest_withdrawal(api, pharmacy)
   check_largest_restore(api, pharmacy)
+  check_largest_replies(api, pharmacy)
 
   check(exec.stop(server, :term, 10s) is :exited(0), "the server didn't stop cleanly")
 }
