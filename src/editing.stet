@@ -140,6 +140,22 @@ inline fn apply_and_report(edit section: Section, new: Edit) -> Outcome {
     every number in result.dropped { not section.facts.has(number) }
   }
 
+  // Nobody ends a standing fact that their version lacked without being told which.
+  claim if succeeds {
+    every number: Int {
+      result.unseen.any(ended => ended.fact == number)
+        == ((old section).lacks(new.language, number) and not section.facts.has(number))
+    }
+  }
+
+  claim if succeeds {
+    every ended in result.unseen {
+      (old section).facts.get(ended.fact) is some(fact)
+        and ended.origin == fact.origin
+        and ended.summary == fact.summary
+    }
+  }
+
   // The store will accept it, along with its record.
   claim if succeeds { audit.explains(new, [], old section, section) }
   claim if succeeds {

@@ -46,6 +46,37 @@ pub spec fn still_states(history: [Edit], until: Int, language: Language, number
     and not has_corrected(history, until, language, number)
 }
 
+pub spec fn drops(history: [Edit], revision: Int, language: Language, number: Int) -> Bool {
+  still_states(history, revision - 1, language, number)
+    and not still_states(history, revision, language, number)
+}
+
+// The edit that wrote a revision's text, which is that revision unless it's a restore.
+pub spec fn written_at(history: [Edit], revision: Int) -> Int {
+  decreases revision
+
+  some(Edit { change: :restore(restore), .. }) = edit_at(history, revision) else return revision
+  if 1 <= restore.from_revision < revision {
+    written_at(history, restore.from_revision)
+  } else {
+    revision
+  }
+}
+
+// Even a restore never tells its author to take a true statement out of their text.
+pub proof fn no_dropped_fact_stands(
+  section: Section,
+  history: [Edit],
+  revision: Int,
+  language: Language,
+  number: Int,
+) {
+  require section.follows(history) and revision <= section.last_edit
+  claim if drops(history, revision, language, number) {
+    not stands(history, section.last_edit, number)
+  }
+}
+
 // A version lacks just the standing facts that it has never taken in, or has lost by a withdrawal.
 pub proof fn lacking_is_exact(section: Section, history: [Edit], language: Language, number: Int) {
   require section.follows(history)
@@ -178,6 +209,7 @@ pub spec fn Section.follows(self, history: [Edit]) -> Bool {
     and @has_links_of(history)
     and @has_nothing_replaced_in(history)
     and takes_in_only_past_facts(history, @last_edit)
+    and replaces_only_earlier_facts(history, @last_edit)
 }
 
 // Whether the section follows each history that `was` does, and that has this edit next.
@@ -258,6 +290,18 @@ pub spec fn takes_in_only_past_facts(history: [Edit], last_edit: Int) -> Bool {
   }
 }
 
+pub spec fn replaces_only_earlier_facts(history: [Edit], last_edit: Int) -> Bool {
+  every later: Int {
+    every earlier: Int {
+      if later <= last_edit
+          and edit_at(history, later) is some(made)
+          and made.change.names_as_replaced(earlier) {
+        earlier < later
+      }
+    }
+  }
+}
+
 proof fn nothing_taken_in_is_lost(
   history: [Edit],
   from: Int,
@@ -298,6 +342,7 @@ proof fn edit_follows_history(was: Section, now: Section, new: Edit, history: [E
 
   prove now.has_facts_of(history)
   prove takes_in_only_past_facts(history, now.last_edit)
+  prove replaces_only_earlier_facts(history, now.last_edit)
   prove every language: Language {
     every until: Int {
       if until <= was.last_edit { not has_taken_in(history, until, language, now.last_edit) }

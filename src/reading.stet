@@ -35,23 +35,38 @@ data EntrySection {
 
 EntrySection is Json { writes_null = true }
 
+// Whether these are just the facts that a version still states, and that no longer stand.
+spec fn are_outdated(facts: [Int], section: Section, language: Language) -> Bool {
+  every number: Int {
+    facts.has(number)
+      == (section.statements.states(language, number) and not section.facts.has(number))
+  }
+}
+
+fn entry_section(name: Str, section: Section, language: Language) -> EntrySection {
+  claim result.text == section.versions.at(language)?.text
+  claim are_outdated(result.outdated, section, language)
+
+  EntrySection {
+    name,
+    revision: section.revision(language),
+    text: section.text_in(language),
+    current: section.is_current(language),
+    lacks: section.lacking(language),
+    withdrawn: section.withdrawn_from(language),
+    outdated: section.outdated_in(language),
+    disputed: section.is_disputed(),
+    current_in: Language.all.filter(other => section.is_current(other)),
+  }
+}
+
 fn show_entry(_: Anyone, request: Request, pharmacy: Str, language: Language) -> EntryView {
   database.read(request, state => {
     listed = error.found(state.pharmacies.get(pharmacy))
     shown = state.sections.all()
       .under(pharmacy)
       .to_list()
-      .map((((_, name), section)) => EntrySection {
-        name,
-        revision: section.revision(language),
-        text: section.text_in(language),
-        current: section.is_current(language),
-        lacks: section.lacking(language),
-        withdrawn: section.withdrawn_from(language),
-        outdated: section.outdated_in(language),
-        disputed: section.is_disputed(),
-        current_in: Language.all.filter(other => section.is_current(other)),
-      })
+      .map((((_, name), section)) => entry_section(name, section, language))
 
     current = shown.all(section => section.current)
     EntryView { name: listed.name, address: listed.address, current, sections: shown }
@@ -76,6 +91,21 @@ data VersionView {
 
 VersionView is Json { writes_null = true }
 
+fn version_view(section: Section, language: Language) -> VersionView {
+  claim result.text == section.versions.at(language)?.text
+  claim are_outdated(result.outdated, section, language)
+
+  VersionView {
+    revision: section.revision(language),
+    text: section.text_in(language),
+    current: section.is_current(language),
+    includes: section.facts.keys().filter(number => section.facts[number].is_in(language)),
+    lacks: section.lacking(language),
+    withdrawn: section.withdrawn_from(language),
+    outdated: section.outdated_in(language),
+  }
+}
+
 pub data FactView is Json { fact: Int, origin: Language, summary: Text, conflicts_with: List<Int> }
 
 // A conflict is listed once, at the later of its two facts.
@@ -98,16 +128,7 @@ pub fn fact_views(section: Section) -> List<FactView> {
 fn show_section(_: Anyone, request: Request, pharmacy: Str, section: SectionName) -> SectionView {
   database.read(request, state => {
     row = error.found(state.sections.get((pharmacy, section)))
-    versions = per_language(language => VersionView {
-      revision: row.revision(language),
-      text: row.text_in(language),
-      current: row.is_current(language),
-      includes: row.facts.keys().filter(number => row.facts[number].is_in(language)),
-      lacks: row.lacking(language),
-      withdrawn: row.withdrawn_from(language),
-      outdated: row.outdated_in(language),
-    })
-
+    versions = per_language(language => version_view(row, language))
     SectionView { disputed: row.is_disputed(), versions, facts: fact_views(row) }
   })
 }

@@ -3,10 +3,11 @@ import server/saved_state { Tx }
 import server/store
 import ./access { Assignment, Rights }
 import ./audit
-import ./languages { Language }
+import ./languages { Language, per_language }
 import ./sections {
-  Edit, Reopened, Section, Sources, Withdrawal, edit_at, has_corrected, has_taken_in, replaces,
-  still_states, takes_in_only_past_facts, withdrawal_at,
+  Edit, Reopened, Section, Sources, Withdrawal, drops, edit_at, has_corrected, has_taken_in,
+  is_reopened, replaces, replaces_only_earlier_facts, still_states, takes_in_only_past_facts,
+  withdrawal_at, written_at,
 }
 import ./texts { Line }
 

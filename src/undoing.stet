@@ -2,6 +2,21 @@
 // whichever release saved that.
 part of state
 
+// Whether `edits` is a section's stored history, and names no fact before it's written. That's true
+// of each history that a section follows.
+spec fn State.has_sound_history(
+  self,
+  pharmacy: Text,
+  name: Text,
+  edits: [Edit],
+  until: Int,
+) -> Bool {
+  @has_history(pharmacy, name, edits)
+    and until >= 1
+    and takes_in_only_past_facts(edits, until)
+    and replaces_only_earlier_facts(edits, until)
+}
+
 // Returns what was dropped by the edit that wrote this revision's text, in ascending order. Only
 // its words could show whether the text still says those facts.
 pub fn State.dropped_with_text(
@@ -11,13 +26,36 @@ pub fn State.dropped_with_text(
   language: Language,
   revision: Int,
 ) -> List<Int> {
+  claim every edits: List<Edit> {
+    if @has_sound_history(pharmacy, name, edits, revision) {
+      every number: Int {
+        result.has(number) == drops(edits, written_at(edits, revision), language, number)
+      }
+    }
+  }
+
   var written = revision
-  while @restored_by(pharmacy, name, written) is some(earlier) { written = earlier }
+  while @restored_by(pharmacy, name, written) is some(earlier) {
+    invariant written <= revision and (written >= 1 or revision < 1)
+    invariant every edits: List<Edit> {
+      if @has_history(pharmacy, name, edits) and revision >= 1 {
+        written_at(edits, written) == written_at(edits, revision)
+      }
+    }
+
+    if not (1 <= earlier < written) { panic("a restore names an earlier revision") }
+    written = earlier
+  }
+
   @dropped_by(pharmacy, name, language, written)
 }
 
 // Returns the revision whose text one edit put back, if it's a restore.
 fn State.restored_by(self, pharmacy: Str, name: Str, revision: Int) -> Int? {
+  claim @history.row((pharmacy, name, revision)) is some(saved)
+    and result
+      == if saved.content.change is :restore(restore) { some(restore.from_revision) } else { none }
+
   @history.read((pharmacy, name, revision), saved => {
     if saved.content.change is :restore(restore) { some(restore.from_revision) } else { none }
   }) else panic("every edit is in the history")
@@ -32,15 +70,93 @@ fn State.dropped_by(
   language: Language,
   revision: Int,
 ) -> List<Int> {
+  claim every edits: List<Edit> {
+    if @has_sound_history(pharmacy, name, edits, revision) {
+      every number: Int {
+        result.has(number) == drops(edits, revision, language, number)
+      }
+    }
+  }
+
   // These are replaced by what the edit took in, and haven't been looked at yet.
   var replaced = Set<Int>()
-  for number in @taken_in_by(pharmacy, name, language, revision) {
+  new_facts = @taken_in_by(pharmacy, name, language, revision)
+  for done, number in new_facts {
+    invariant every edits: List<Edit> {
+      if @has_history(pharmacy, name, edits) and new_facts.all(fact => fact >= 1) {
+        every earlier: Int {
+          replaced.has(earlier) == any later in new_facts[..done] {
+            edit_at(edits, later) is some(made) and made.change.names_as_replaced(earlier)
+          }
+        }
+      }
+    }
+
     replaced.extend(@replaced_by(pharmacy, name, number))
+  }
+
+  prove every edits: List<Edit> {
+    if @has_sound_history(pharmacy, name, edits, revision) {
+      every other: Int {
+        has_taken_in(edits, revision, language, other)
+          == (new_facts.has(other) or has_taken_in(edits, revision - 1, language, other))
+      }
+    }
+  }
+
+  prove every edits: List<Edit> {
+    if @has_sound_history(pharmacy, name, edits, revision) {
+      every earlier in 1..revision {
+        new_facts.any(later => replaces(edits, later, earlier))
+          == (replaced.has(earlier)
+            or any later in 1..revision { replaced.has(later) and replaces(edits, later, earlier) })
+      }
+    }
   }
 
   // Only later edits take a fact in or replace it, so both are known by the time it's reached.
   var dropped = List<Int>(), taken = Set<Int>(), corrected = Set<Int>()
   for number in reverse 1..revision {
+    invariant every edits: List<Edit> {
+      if @has_history(pharmacy, name, edits) {
+        every other: Int {
+          has_taken_in(edits, revision - 1, language, other)
+            == (taken.has(other) or has_taken_in(edits, number - 1, language, other))
+        }
+      }
+    }
+
+    invariant every edits: List<Edit> {
+      if @has_sound_history(pharmacy, name, edits, revision) {
+        every earlier in 1..number {
+          has_corrected(edits, revision - 1, language, earlier)
+            == (corrected.has(earlier) or any later in 1..number {
+              (has_taken_in(edits, revision - 1, language, later) or corrected.has(later))
+                and replaces(edits, later, earlier)
+            })
+        }
+      }
+    }
+
+    invariant every edits: List<Edit> {
+      if @has_sound_history(pharmacy, name, edits, revision) {
+        every earlier in 1..number {
+          has_corrected(edits, revision, language, earlier)
+            == (has_corrected(edits, revision - 1, language, earlier)
+              or replaced.has(earlier)
+              or any later in 1..number { replaced.has(later) and replaces(edits, later, earlier) })
+        }
+      }
+    }
+
+    invariant every edits: List<Edit> {
+      if @has_sound_history(pharmacy, name, edits, revision) {
+        every other: Int {
+          dropped.has(other) == (number <= other and drops(edits, revision, language, other))
+        }
+      }
+    }
+
     if replaced.is_empty() { break }
 
     taken.extend(@taken_in_by(pharmacy, name, language, number))
@@ -56,8 +172,40 @@ fn State.dropped_by(
   dropped.reversed()
 }
 
-// Returns the standing facts that each version has by a translation straight from a revision which
-// is undone by going back to this one.
+// Whether a revision is a later one of the restored version, and has a different text.
+spec fn State.is_undone(
+  self,
+  pharmacy: Text,
+  name: Text,
+  revision: Int,
+  from_revision: Int,
+) -> Bool {
+  revision > from_revision
+    and @history.row((pharmacy, name, revision)) is some(later)
+    and @history.row((pharmacy, name, from_revision)) is some(restored)
+    and later.content.language == restored.content.language
+    and later.content.text != restored.content.text
+}
+
+// Whether a version has a standing fact by a translation straight from an undone revision.
+spec fn State.is_copy(
+  self,
+  pharmacy: Text,
+  name: Text,
+  section: Section,
+  from_revision: Int,
+  language: Language,
+  number: Int,
+) -> Bool {
+  section.facts.get(number) is some(fact)
+    and fact.translation_into(language) is some(revision)
+    and @history.row((pharmacy, name, revision)) is some(saved)
+    and saved.content.change is :translation(translation)
+    and @is_undone(pharmacy, name, translation.source_revision, from_revision)
+}
+
+// Returns what each version has copied from the revisions that are undone by going back to this
+// one.
 pub fn State.copies_undone(
   self,
   pharmacy: Str,
@@ -65,33 +213,41 @@ pub fn State.copies_undone(
   section: Section,
   from_revision: Int,
 ) -> List<Reopened> {
-  restored = @history.get((pharmacy, name, from_revision))?.content
-    else panic("every edit is in the history")
-  Language.all.filter_map(language => {
-    facts = section.facts.keys().filter(number => {
-      section.facts[number].translation_into(language) is some(revision)
-        and @has_read_undone(pharmacy, name, revision, from_revision, restored)
-    })
+  claim every language: Language {
+    every number: Int {
+      is_reopened(result, language, number)
+        == @is_copy(pharmacy, name, section, from_revision, language, number)
+    }
+  }
 
-    if facts.is_empty() { none } else { Reopened { language, facts } }
-  })
+  copied = per_language(language => @copies_in(pharmacy, name, section, from_revision, language))
+  Language.all
+    .map(language => Reopened { language, facts: copied.at(language) })
+    .filter(version => not version.facts.is_empty())
 }
 
-// Whether one translation was made from a later revision of the restored version, with another
-// text.
-fn State.has_read_undone(
+fn State.copies_in(
   self,
   pharmacy: Str,
   name: Str,
-  revision: Int,
+  section: Section,
   from_revision: Int,
-  restored: Edit,
-) -> Bool {
-  change = @history.read((pharmacy, name, revision), saved => saved.content.change)
-  some(:translation(translation)) = change else panic("each credit's edit is in the history")
-  if translation.source_revision <= from_revision { return false }
+  language: Language,
+) -> List<Int> {
+  claim every number: Int {
+    result.has(number) == @is_copy(pharmacy, name, section, from_revision, language, number)
+  }
 
-  @history.read((pharmacy, name, translation.source_revision), source => {
-    source.content.language == restored.language and source.content.text != restored.text
-  }) else panic("every edit is in the history")
+  restored = @history.get((pharmacy, name, from_revision))?.content
+    else panic("every edit is in the history")
+  section.facts.keys().filter(number => {
+    revision = section.facts[number].translation_into(language) else return false
+    change = @history.read((pharmacy, name, revision), saved => saved.content.change)
+    some(:translation(translation)) = change else panic("each credit's edit is in the history")
+    if translation.source_revision <= from_revision { return false }
+
+    @history.read((pharmacy, name, translation.source_revision), source => {
+      source.content.language == restored.language and source.content.text != restored.text
+    }) else panic("every edit is in the history")
+  })
 }
