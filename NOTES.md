@@ -1,8 +1,5 @@
 # Notes
 
-## Open questions for the owner
-**What should a restore do if the version's facts have changed since that revision?** The ticket lets any revision come back, and says that this makes no work. But say French translates "open until 18:00", then translates its correction to 19:00, and then restores the first text. It would say 18:00 and still count as current, and a translator could copy that with no warning, which breaks rules 2, 4, 8, 10 and 13. So for now, just the restores that rule 22 forbids get 409 `facts_changed`. The other way is to accept them and reopen those facts, which makes work, and would need a change to rule 18.
-
 ## What must always hold
 1. Translating a change never sends it back as work for its original language, and makes no new work for any other.
 2. A version is current only when it includes every standing fact.
@@ -24,7 +21,7 @@
 18. A version loses a standing fact only by a withdrawal that's on record, once, with its true author and time. That record is never changed or lost.
 19. Only a pharmacy's staff, the admins, and translators who read or write the language withdraw a translation. The public never sees a withdrawal's reason or author.
 20. Nobody is handed a source that has lost a standing fact by a withdrawal without being told which.
-21. A restore gives its version exactly the text that was saved in the revision that it names, which is that version's own. It changes no other version, erases no history, and makes no work.
+21. A restore gives its version exactly the text that was saved in the revision that it names, which is that version's own. It changes no other version, erases no history, reopens no fact, and makes no work.
 22. A restored text has every standing fact that its version includes, by the translation that it's credited for, and states no fact that the version has since dropped.
 23. A reader is always shown which replaced facts a version still states.
 24. A removed account can do nothing. Nobody removes another's account but an admin who outranks them.
@@ -50,9 +47,9 @@
 - A conflict is listed once, at the later of its two facts. A reconciliation isn't an edit, so it has no revision and isn't in the list of edits. It can't be undone.
 - An edit may leave the text as it was, as when it already says what a fact does.
 - A stale text stays public, marked as not current. An entry that has no sections counts as current.
-- A translator works for every pharmacy. Writing a language doesn't count as reading it.
+- A translator works for every pharmacy, and may reword an original in a language that they write. Writing a language doesn't count as reading it.
 - Pharmacies and sections are never deleted or retired, so a closure is stated as a fact. The edits, reconciliations and withdrawals of a member who leaves or is removed stay, under their id. Their name isn't kept, and anyone may sign up with it.
 - Ten minutes after logging in, deleting one's own account takes its password. That's checked before whether they're the last admin. Removing someone else takes no password.
 - Someone who may not make an edit gets 403, whether or not it fits the section. A malformed one gets 400 first, and an unknown pharmacy 404.
-- A text has up to 10,000 characters, and a summary, a reason, a name or an address up to 500. None may be blank, or have only invisible characters, though one that was saved that way stays, and can be restored. A section's name has 1 to 64 of `a-z`, `0-9` and `-`.
+- A text has up to 10,000 characters, even as a translation, and a summary, a reason, a name or an address up to 500. None may be blank, or have only invisible characters, though one that was saved that way stays, and can be restored. A symbol counts as text, even if it looks blank. A section's name has 1 to 64 of `a-z`, `0-9` and `-`.
 - A pharmacy has up to 50 sections, a section up to 200 standing facts, and a member up to 2,000 pharmacies. A full section still takes a fact that replaces a standing one.

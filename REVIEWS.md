@@ -1,5 +1,7 @@
 # Reviews
 
+The owner has answered the questions of the two reviews below. README.md and NOTES.md say what holds today.
+
 ## 2027-01-08, of 64e9f3e
 **No bug found.**
 
