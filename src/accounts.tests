@@ -276,6 +276,18 @@ test "whoever leaves or removes others at once, an admin stays, and each who goe
   })
 }
 
+test "an admin who both leaves and removes the only other gets to do just one" {
+  with_server(() => {
+    admins = add_admins(["second"])
+    paths: List<Text> = ["/me", "/members/{id_of(admins[0])}"]
+    replies = simulate(only: [], () => tasks.map(paths, path => admins[1].delete(path)))
+
+    has_left = replies[0].status() == 204
+    expect (replies[1].status() == 204) != has_left
+    expect admins.map(is_member) == [has_left, not has_left]
+  })
+}
+
 test "whatever fails while an admin both leaves and removes the only other, one stays" {
   set_time_limit(5m)
   with_server(() => {
