@@ -2,32 +2,20 @@
 
 ## What must always hold
 1. Translating a change never sends it back as work for its original language, and makes no new work for any other.
-2. A version is current only when it includes every standing fact.
+2. A version is current only when it includes every standing fact, and it then states no replaced one.
 3. A wording fix never makes another language stale, and never makes a stale one current.
 4. A version includes a fact only if it was written there, or came from the original through translations of which none has been withdrawn for that fact. Each of those was made from a text that included it.
 5. Independent changes to a section never go unnoticed. Nobody overwrites a text that they haven't seen, and a fact that's written without another stays in conflict with it until staff settle that.
 6. A translator sees all of their outstanding work, and is only sent to a source that they can read.
-7. Only a pharmacy's own staff and the admins change its facts, and an accepted edit is never lost or rewritten.
-8. Whichever correction a translator carries over, they're told everything in their text that it replaces.
-9. Nobody is told to drop a fact that their version has already had corrected, except in the reply to a restore.
-10. A current version states no replaced fact.
-11. A translator edits only the languages that they write, unless they're also that pharmacy's staff.
-12. A text or a fact changes, and a version gains a fact, only by an edit that's in the history.
-13. Nobody is handed a source that states a replaced fact, or has a fact dropped by their own edit, without being told which.
-14. A conflict ends only by a replacement or a reconciliation that's on record, with its true author and time.
-15. Each accepted reconciliation is on record once, and is never changed or lost. A refused one isn't on record.
-16. A directory that has an admin always keeps one.
-17. A withdrawal takes its facts from its version, and from each that last took them from there, directly or through further translations. It takes away nothing else, and never makes a fact work for its original language.
-18. A version loses a standing fact only by a withdrawal that's on record, once, with its true author and time. That record is never changed or lost.
-19. Only a pharmacy's staff, the admins, and translators who read or write the language withdraw a translation. The public never sees a withdrawal's reason or author.
-20. Nobody is handed a source that has lost a standing fact by a withdrawal without being told which.
-21. A restore gives its version exactly the text that was saved in the revision that it names, which is that version's own. It changes no other version, erases no history, reopens no fact, and makes no work.
-22. A restored text has every standing fact that its version includes, by the translation that it's credited for, and states no fact that the version has since dropped.
-23. A reader is always shown which replaced facts a version still states.
-24. A removed account can do nothing. Nobody removes another's account but an admin who outranks them.
-25. Nobody ends a standing fact that their version lacked without being told which.
-26. A restored text comes back with the `dropped` of the edit that wrote it.
-27. Whoever restores a text is told of each standing fact that a version has straight from a text which that undoes.
+7. Whichever correction a translator carries over, they're told everything in their text that it replaces. Nobody is told to drop a fact that their version has already had corrected, except in the reply to a restore.
+8. Whoever reads a version, or is handed it as a source, is told which replaced facts it still states. A source also comes with the standing facts that it has lost by a withdrawal.
+9. The author of an edit is told which facts it dropped from their version, and which standing facts it ended though their version lacked them. The author of a restore is told what the edit that wrote its text dropped, and each standing fact that a version has straight from a text which it undoes.
+10. A text or a fact changes, and a version gains a fact, only by an edit that's in the history. An accepted edit is never lost or rewritten.
+11. A conflict ends only by a replacement or a reconciliation. Each accepted reconciliation is on record once, with its true author and time, and is never changed or lost. A refused one isn't on record.
+12. A version loses a standing fact only by a withdrawal, which is on record once, with its true author and time, and is never changed or lost. It takes its facts from its version, and from each that last took them from there, directly or through further translations. It takes away nothing else, and never makes a fact work for its original language.
+13. A restore gives its version exactly the text of the revision that it names, which is that version's own. That text has every standing fact that the version includes, by the translation that it's credited for, and states no fact that the version has since dropped. A restore changes no other version, erases no history, reopens no fact, and makes no work.
+14. Only a pharmacy's own staff and the admins change its facts. Anyone else edits only the languages that they write, and withdraws a translation only if they're a translator who reads or writes its language. The public never sees a withdrawal's reason or author.
+15. A directory that has an admin always keeps one. Nobody removes another's account but an admin who outranks them, and a removed account can do nothing.
 
 ## Other rules that a user would notice
 - A fact stands until a later fact names it as replaced. Taking a fact back is itself a new fact, since the texts that state it have to change.

@@ -104,8 +104,8 @@ pub proof fn credit_comes_from_the_text_read(
   }
 }
 
-// A translator is told to drop all that a correction replaces and their version still states
-// (rule 8), and nothing that it has already had corrected (rule 9).
+// A translator is told to drop all that a correction replaces and their version still states,
+// and nothing that it has already had corrected (rule 7).
 pub proof fn outdated_is_exact(
   section: Section,
   history: [Edit],
@@ -135,7 +135,7 @@ pub proof fn no_standing_fact_is_outdated(
   prove section.includes(section.facts[correction].origin, correction)
 }
 
-// Whoever is handed a source is warned of each replaced fact in it, and of nothing else (rule 13).
+// Whoever is handed a source is warned of each replaced fact in it, and of nothing else (rule 8).
 pub proof fn warning_is_exact(section: Section, history: [Edit], source: Language, number: Int) {
   require section.follows(history)
   claim section.outdated_in(source).has(number)
@@ -157,7 +157,7 @@ pub proof fn current_version_states_just_what_stands(
 }
 
 // Whether a version has had each of its credits since this revision, and still states all that it
-// did then (rule 22).
+// did then (rule 13).
 pub spec fn Section.fits(self, history: [Edit], language: Language, revision: Int) -> Bool {
   every number: Int {
     (if credited_since(@facts, language, number) is some(since) { since <= revision })

@@ -60,7 +60,7 @@ spec fn is_sound(
     )
 }
 
-// A version includes a standing fact just if that's how it last took it in (rules 4 and 17).
+// A version includes a standing fact just if that's how it last took it in (rules 4 and 12).
 pub proof fn credit_is_exact(
   section: Section,
   history: [Edit],
