@@ -10,6 +10,27 @@ fn start_with_admin(name: Str) {
   start(["ADMIN_NAME={name}", "ADMIN_PASSWORD={name} password"])
 }
 
+test "logging out ends just that session, and for good" {
+  with_server(() => {
+    (first, second) = (sign_up("anna"), scenes.log_in("anna"))
+    expect first.post("/logout", "").status() == 204
+    for _ in 0..2 {
+      expect first.get("/me").status() == 401 and second.get("/me").status() == 200
+      kill()
+      start([])
+    }
+  })
+}
+
+test "a start that names an ordinary member as the admin changes neither her role nor her password" {
+  with_server(() => {
+    anna = sign_up("anna")
+    start(["ADMIN_NAME=anna", "ADMIN_PASSWORD=another password"])
+    expect anna.get("/me").json_at("is_admin") == "false"
+    expect anonymous().post("/login", "name=anna&password=another+password", :form).status() == 401
+  })
+}
+
 test "the only admin can't leave, and keeps their account, session and assignment" {
   with_server(() => {
     (chief, ann) = (scenes.log_in("chief"), sign_up("ann"))

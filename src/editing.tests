@@ -180,3 +180,49 @@ test "a pharmacy has at most 50 sections" {
     expect statuses[..50].all(status => status == 201) and statuses[50] == 409
   })
 }
+
+test "an entry with no sections is current, and a refused edit doesn't give it one" {
+  with_directory(chur => {
+    entry = "/pharmacies/{chur.pharmacy}/versions/fr"
+    expect anonymous().get(entry).json_at("current") == "true"
+    expect anonymous().get(entry).json_at("sections") == "[]"
+
+    for (form, code) in [(wording("fr", 0), "no_text"), (restore("fr", 0, 1), "unknown_revision")] {
+      reply = chur.staff.post(chur.edits(), form)
+      expect reply.status() == 409 and reply.text_at("error") == code
+    }
+
+    expect anonymous().get(entry).json_at("sections") == "[]"
+  })
+}
+
+test "naming no facts is refused in the words of a translation, or of a withdrawal" {
+  with_directory(chur => {
+    chur.make([fact("de", 0, "Rampe"), translation("fr", 0, 1, [1])])
+    translated = chur.staff.post(chur.edits(), translation("it", 0, 1, []))
+    expect translated.status() == 409
+    expect translated.body
+      == `{"error":"no_facts","message":"A translation has to name at least one fact."}`
+
+    withdrawn = chur.staff.post(chur.withdrawals(), scenes.withdrawal("fr", 2, []))
+    expect withdrawn.status() == 409
+    expect withdrawn.body
+      == `{"error":"no_facts","message":"A withdrawal has to name at least one fact."}`
+  })
+}
+
+test "a full section takes a fact only if that replaces one that stands" {
+  with_directory(chur => {
+    chur.make([fact("de", 0, "18:00"), translation("fr", 0, 1, [1])])
+    chur.make([fact("de", 1, "19:00", replaces: [1])])
+    chur.make(List.filled_by(199, at => fact("de", at + 3, "News")))
+    for form in [fact("de", 202, "News"), fact("fr", 2, "20:00", replaces: [1])] {
+      reply = chur.staff.post(chur.edits(), form)
+      expect reply.status() == 409 and reply.text_at("error") == "too_many_facts"
+    }
+
+    accepted = chur.staff.post(chur.edits(), fact("fr", 2, "20:00", replaces: [1, 3]))
+    expect accepted.int_at("revision") == 203 and accepted.json_at("dropped") == "[1]"
+    expect accepted.json_at("unseen") == `[{"fact":3,"origin":"de","summary":"19:00"}]`
+  })
+}

@@ -28,6 +28,22 @@ test "an admin lists and renames pharmacies, and anyone pages through them" {
   })
 }
 
+test "a page has 50 items, unless the caller asks for 1 to 200" {
+  with_server(() => {
+    admin = log_in("chief")
+    for number in 0..51 { _ = add_pharmacy(admin, "Pharmacy {number}") }
+
+    first = anonymous().get("/pharmacies")
+    second = anonymous().get("/pharmacies?from={first.text_at("next")}")
+    expect first.int_at("items.size") == 50
+    expect second.int_at("items.size") == 1 and second.json_at("next") == "null"
+    expect anonymous().get("/pharmacies?limit=200").int_at("items.size") == 51
+    for limit in [0, 201] {
+      expect anonymous().get("/pharmacies?limit={limit}").status() == 400
+    }
+  })
+}
+
 test "an old session needs the password to delete the account" {
   with_server(() => {
     ann = sign_up("ann")

@@ -13,6 +13,26 @@ test "a text can't be replaced by a zero-width space" {
   })
 }
 
+test "a text, a summary and a section's name are taken up to their limits, and no further" {
+  (text_size, summary_size, name_size, status) = each(
+    (10_001, 500, 64, 400),
+    (10_000, 501, 64, 400),
+    (10_000, 500, 65, 404),
+    (10_000, 500, 64, 201),
+  )
+
+  form = json.object()
+    .put("kind", "fact")
+    .put("language", "fr")
+    .put("base", 0)
+    .put("text", "é".repeat(text_size))
+    .put("summary", "é".repeat(summary_size))
+    .finish()
+  with_directory(chur => {
+    expect chur.staff.post(chur.edits("a".repeat(name_size)), form).status() == status
+  })
+}
+
 // White space, control characters, and characters that only steer how others are shown.
 const unseen: List<Char> = (
   " \t\n\u{a0}\u{2028}\u{202f}\u{3000}"

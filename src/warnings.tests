@@ -168,6 +168,25 @@ test "a copy goes by the revision that was read, and has just the facts that sta
   })
 }
 
+test "a restore has both of its warnings, and rewording a copy doesn't end that one" {
+  with_directory(chur => {
+    chur.make([fact("de", 0, "18:00"), translation("fr", 0, 1, [1])])
+    chur.make([fact("de", 1, "19:00", replaces: [1]), translation("fr", 2, 3, [3])])
+    chur.make([wording("fr", 4, "asdf"), translation("it", 0, 5, [3])])
+    italian = `[{"language":"it","facts":[3]}]`
+    expect chur.staff.post(chur.edits(), restore("fr", 5, 4)).body
+      == `{"revision":7,"current":true,"lacks":[],"conflicts_with":[],"dropped":[1],"unseen":[],`
+        + `"copies":[{"language":"it","facts":[3]}]}`
+
+    chur.make([wording("it", 6)])
+    for (base, from, revision, copies) in [(7, 4, 9, italian), (9, 7, 10, "[]")] {
+      reply = chur.staff.post(chur.edits(), restore("fr", base, from))
+      expect reply.int_at("revision") == revision
+      expect reply.json_at("dropped") == "[1]" and reply.json_at("copies") == copies
+    }
+  })
+}
+
 test "a restore that races the edit which it names has that edit's warning, if it's accepted" {
   with_directory(chur => {
     chur.make([fact("de", 0, "18:00")])
