@@ -6,7 +6,8 @@ import server/verbs { Verbs }
 import ./access { Rights }
 import ./audit
 import ./languages { Language }
-import ./sections { Edit, NewFact, Refusal, Reopened, Restore, Section, Translation, Withdrawal }
+import ./refusals { Refusal }
+import ./sections { Edit, NewFact, Reopened, Restore, Section, Translation, Withdrawal }
 import ./state { database, SavedEdit, SavedReconciliation, SavedWithdrawal, State }
 import ./texts { NewLine, NewProse, SectionName }
 
@@ -73,26 +74,23 @@ fn to_edit(form: EditForm, state: State, pharmacy: Str, section: Str, row: Secti
       change: :wording,
     }
     :translation(TranslationForm { language, base, text, source_revision, facts }) => {
-      source = state.history.get((pharmacy, section, source_revision))
-        else fail error.conflict("The section has no such revision.", code: "unknown_source")
+      source =
+        state.history.get((pharmacy, section, source_revision)) else fail Refusal.unknown_source
 
       translation = Translation { source: source.content.language, source_revision, facts }
       Edit { language, base, text, change: :translation(translation) }
     }
     :restore(RestoreForm { language, base, from_revision }) => {
       // The section would refuse this too, but it has to come before the other refusals.
-      if base != row.revision(language) { fail to_error(:stale_base) }
+      if base != row.revision(language) { fail Refusal.stale_base }
 
       earlier = state.history.get((pharmacy, section, from_revision))?.content
       if earlier is not some(Edit { language: written_in, text, .. }) or written_in != language {
-        fail error.conflict("This version has no such revision.", code: "unknown_revision")
+        fail Refusal.unknown_revision
       }
 
       if not state.can_restore(pharmacy, section, row, language, from_revision) {
-        fail error.conflict(
-          "That text lacks a fact that this version includes, or states one that it has dropped.",
-          code: "facts_changed",
-        )
+        fail Refusal.facts_changed
       }
 
       Edit { language, base, text, change: :restore(Restore { from_revision }) }
@@ -215,8 +213,8 @@ fn make_edit(
     if not is_allowed(form, state.rights(tx.user_id, tx.role), pharmacy) { fail error.forbidden() }
 
     var row = state.sections.get((pharmacy, section)) else Section()
-    new = to_edit(form, state, pharmacy, section, row)
-    var outcome = apply_and_report(edit row, new) catch refusal { fail to_error(refusal) }
+    new = to_edit(form, state, pharmacy, section, row) catch refusal { fail refusal.to_error() }
+    var outcome = apply_and_report(edit row, new) catch refusal { fail refusal.to_error() }
     if new.change is :restore(Restore { from_revision }) {
       outcome.dropped =
         dropped_ahead else state.dropped_with_text(pharmacy, section, new.language, from_revision)
@@ -247,7 +245,7 @@ fn reconcile(
     if not state.rights(tx.user_id, tx.role).decides_facts(pharmacy) { fail error.forbidden() }
 
     facts = form.facts.sorted()
-    row.reconcile(facts) catch refusal { fail to_error(refusal) }
+    row.reconcile(facts) catch refusal { fail refusal.to_error() }
     place = state.reconciliations.count_under((pharmacy, section)) + 1
     state.reconciliations.insert((pharmacy, section, place), SavedReconciliation {
       facts,
@@ -280,11 +278,7 @@ fn withdraw(
     facts = form.facts.sorted()
     new = Withdrawal { language: form.language, base: form.base, facts, reason: form.reason }
     sources = state.sources(pharmacy, section, row, facts)
-    reopened = row.withdraw(new, sources) catch refusal {
-      if refusal is not :no_facts { fail to_error(refusal) }
-      fail error.conflict("A withdrawal has to name at least one fact.", code: "{refusal}")
-    }
-
+    reopened = row.withdraw(new, sources) catch refusal { fail refusal.to_error() }
     saved = SavedWithdrawal {
       content: new,
       reopened,
@@ -296,20 +290,4 @@ fn withdraw(
     state.save_withdrawal(pharmacy, section, row, saved)
     Created(WithdrawalOutcome { reopened }).respond()
   })
-}
-
-fn to_error(refusal: Refusal) -> error.Error {
-  message: error.Sentence = match refusal {
-    :stale_base => "The base isn't this version's latest revision. Start again from that one."
-    :no_text => "This version has no text to fix yet."
-    :too_many_facts => "This section has too many standing facts. Replace some of them."
-    :no_facts => "A translation has to name at least one fact."
-    :not_standing => "One of those facts has been replaced, or never existed."
-    :already_included => "This version already includes one of those facts."
-    :not_in_source => "That revision of the source doesn't include all of those facts."
-    :no_conflict => "There's no conflict among those facts."
-    :not_translated => "This version lacks one of those facts, or is its original language."
-  }
-
-  error.conflict(message, code: "{refusal}")
 }

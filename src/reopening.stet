@@ -182,7 +182,7 @@ pub fn Section.withdraw(edit self, new: Withdrawal, sources: Sources) -> List<Re
   }
 
   if new.base != @revision(new.language) { fail Refusal.stale_base }
-  if new.facts.is_empty() { fail Refusal.no_facts }
+  if new.facts.is_empty() { fail Refusal.empty_withdrawal }
   if not new.facts.all(number => @facts.has(number)) { fail Refusal.not_standing }
   if new.facts.any(number => @facts[number].translation_into(new.language) is none) {
     fail Refusal.not_translated

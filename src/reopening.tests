@@ -60,7 +60,7 @@ test "only a standing fact that a version has translated can be withdrawn from i
 
   late = Withdrawal { language: :fr, base: each(0, 1, 3), facts: [], reason: "wrong" }
   expect traced.section.withdraw(late, traced.sources) fails :stale_base
-  expect traced.withdraw(:fr, []) fails :no_facts
+  expect traced.withdraw(:fr, []) fails :empty_withdrawal
   expect traced.withdraw(:fr, [3, 99]) fails :not_standing
   expect traced.withdraw(:fr, [1, 3]) fails :not_translated
   expect traced.withdraw(:de, [1]) fails :not_translated

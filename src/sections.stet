@@ -7,6 +7,7 @@
 import json { Json }
 import server/store
 import ./languages { Language, PerLanguage, per_language }
+import ./refusals { Refusal }
 import ./statements { Statements }
 import ./texts { Line, Prose }
 
@@ -29,17 +30,6 @@ pub data Translation { source: Language, source_revision: Int, facts: List<Int> 
 // The edit's text is the one that this revision of the same version had. To a section that's just a
 // wording fix, since only the history can tell whether it fits (restoring.stet).
 pub data Restore { from_revision: Int }
-
-pub type Refusal =
-  | stale_base
-  | no_text
-  | too_many_facts
-  | no_facts
-  | not_standing
-  | already_included
-  | not_in_source
-  | no_conflict
-  | not_translated
 
 pub data Version { revision: Int, text: Prose }
 
@@ -536,7 +526,7 @@ fn translate(
     }
   }
 
-  if translation.facts.is_empty() { fail Refusal.no_facts }
+  if translation.facts.is_empty() { fail Refusal.empty_translation }
   for number in translation.facts {
     fact = facts.get(number) else fail Refusal.not_standing
     if fact.is_in(target) { fail Refusal.already_included }

@@ -66,7 +66,7 @@ test "a translation carries only the facts that it names" {
   _ = carry(edit section, :de, :fr, [second])
   expect section.lacking(:fr) == [first]
   expect carry(edit section, :fr, :it, [second, first]) fails :not_in_source
-  expect carry(edit section, :de, :it, []) fails :no_facts
+  expect carry(edit section, :de, :it, []) fails :empty_translation
   expect carry(edit section, :de, :it, [99]) fails :not_standing
   expect section.lacking(:it) == [first, second]
 }
