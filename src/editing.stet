@@ -100,7 +100,7 @@ fn to_edit(form: EditForm, state: State, pharmacy: Str, section: Str, row: Secti
 
 // What the edit left its version lacking, the facts that a new one is in conflict with, those that
 // the version no longer states, and those that it ended though the version lacked them. For a
-// restore, `dropped` and `copies` come from the history (undoing.stet).
+// restore, `dropped` and `copies` come from the history (restore_warnings.stet).
 data Outcome is Json {
   revision: Int,
   current: Bool,

@@ -28,7 +28,7 @@ pub data NewFact { summary: Line, replaces: List<Int> = [] }
 pub data Translation { source: Language, source_revision: Int, facts: List<Int> }
 
 // The edit's text is the one that this revision of the same version had. To a section that's just a
-// wording fix, since only the history can tell whether it fits (restoring.stet).
+// wording fix, since only the history can tell whether it fits (restore_fit.stet).
 pub data Restore { from_revision: Int }
 
 pub data Version { revision: Int, text: Prose }

@@ -5,13 +5,13 @@ import ./access { Assignment, Rights }
 import ./audit
 import ./languages { Language, per_language }
 import ./sections {
-  Edit, Reopened, Section, Sources, Withdrawal, drops, edit_at, has_corrected, has_taken_in,
-  is_reopened, replaces, replaces_only_earlier_facts, still_states, takes_in_only_past_facts,
-  withdrawal_at, written_at,
+  Edit, Reopened, Section, Sources, Translation, Withdrawal, drops, edit_at, has_corrected,
+  has_taken_in, is_reopened, replaces, replaces_only_earlier_facts, still_states,
+  takes_in_only_past_facts, withdrawal_at, written_at,
 }
 import ./texts { Line }
 
-part restoring, undoing, validity
+part history_readers, restore_fit, restore_warnings, validity
 
 // A pharmacy's name and address are the same in every language.
 pub data Pharmacy { name: Line, address: Line }
@@ -55,22 +55,6 @@ pub fn State.assignment(self, member: Str) -> Assignment {
 
 pub fn State.rights(self, member: Str, role: Int) -> Rights {
   Rights { is_admin: role >= access.admin_role, assignment: @assignment(member) }
-}
-
-// Finds where each version of a stored section last took these facts from. Every release has kept
-// that in the history, so older data needs no upgrade.
-pub fn State.sources(self, pharmacy: Str, name: Str, section: Section, facts: [Int]) -> Sources {
-  claim section.is_covered_by(result, facts)
-  claim @has_sources(pharmacy, name, result)
-
-  var sources = Sources()
-  for revision in section.translations_of(facts) {
-    change = @history.read((pharmacy, name, revision), saved => saved.content.change)
-    some(:translation(translation)) = change else panic("each credit's edit is in the history")
-    sources[revision] = translation.source
-  }
-
-  sources
 }
 
 // Saves a section along with its latest edit.

@@ -50,17 +50,6 @@ pub fn State.dropped_with_text(
   @dropped_by(pharmacy, name, language, written)
 }
 
-// Returns the revision whose text one edit put back, if it's a restore.
-fn State.restored_by(self, pharmacy: Str, name: Str, revision: Int) -> Int? {
-  claim @history.row((pharmacy, name, revision)) is some(saved)
-    and result
-      == if saved.content.change is :restore(restore) { some(restore.from_revision) } else { none }
-
-  @history.read((pharmacy, name, revision), saved => {
-    if saved.content.change is :restore(restore) { some(restore.from_revision) } else { none }
-  }) else panic("every edit is in the history")
-}
-
 // Returns the facts that a version still stated before this revision, and no longer did after it.
 // It reads back only as far as the edit's chains of replacements lead, and not from the start.
 fn State.dropped_by(
@@ -242,8 +231,7 @@ fn State.copies_in(
     else panic("every edit is in the history")
   section.facts.keys().filter(number => {
     revision = section.facts[number].translation_into(language) else return false
-    change = @history.read((pharmacy, name, revision), saved => saved.content.change)
-    some(:translation(translation)) = change else panic("each credit's edit is in the history")
+    translation = @translation_at(pharmacy, name, revision)
     if translation.source_revision <= from_revision { return false }
 
     @history.read((pharmacy, name, translation.source_revision), source => {

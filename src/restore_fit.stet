@@ -111,37 +111,3 @@ fn State.stated_at(self, pharmacy: Str, name: Str, language: Language, until: In
 
   stated
 }
-
-// Returns the facts that one edit wrote in this language, or translated into it.
-fn State.taken_in_by(
-  self,
-  pharmacy: Str,
-  name: Str,
-  language: Language,
-  revision: Int,
-) -> List<Int> {
-  claim @history.row((pharmacy, name, revision)) is some(saved) and every number: Int {
-    result.has(number)
-      == (saved.content.language == language and saved.content.change.takes_in(revision, number))
-  }
-
-  @history.read((pharmacy, name, revision), saved => {
-    if saved.content.language != language { return List<Int>() }
-    match saved.content.change {
-      :fact(_) => [revision]
-      :wording | :restore(_) => []
-      :translation(translation) => translation.facts
-    }
-  }) else panic("every edit is in the history")
-}
-
-// Returns the facts that one edit names as replaced.
-fn State.replaced_by(self, pharmacy: Str, name: Str, revision: Int) -> List<Int> {
-  claim @history.row((pharmacy, name, revision)) is some(saved) and every number: Int {
-    result.has(number) == saved.content.change.names_as_replaced(number)
-  }
-
-  @history.read((pharmacy, name, revision), saved => {
-    if saved.content.change is :fact(fact) { fact.replaces } else { List<Int>() }
-  }) else panic("every edit is in the history")
-}
