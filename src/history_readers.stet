@@ -36,6 +36,36 @@ fn State.replaced_by(self, pharmacy: Str, name: Str, revision: Int) -> List<Int>
   }) else panic("every edit is in the history")
 }
 
+// Returns the facts that any of these edits names as replaced.
+fn State.replaced_by_any(self, pharmacy: Str, name: Str, revisions: [Int]) -> Set<Int> {
+  claim every edits: List<Edit> {
+    if @has_history(pharmacy, name, edits) and revisions.all(revision => revision >= 1) {
+      every earlier: Int {
+        result.has(earlier) == any later in revisions {
+          edit_at(edits, later) is some(made) and made.change.names_as_replaced(earlier)
+        }
+      }
+    }
+  }
+
+  var replaced = Set<Int>()
+  for done, revision in revisions {
+    invariant every edits: List<Edit> {
+      if @has_history(pharmacy, name, edits) and revisions.all(other => other >= 1) {
+        every earlier: Int {
+          replaced.has(earlier) == any later in revisions[..done] {
+            edit_at(edits, later) is some(made) and made.change.names_as_replaced(earlier)
+          }
+        }
+      }
+    }
+
+    replaced.extend(@replaced_by(pharmacy, name, revision))
+  }
+
+  replaced
+}
+
 // Returns the revision whose text one edit put back, if it's a restore.
 fn State.restored_by(self, pharmacy: Str, name: Str, revision: Int) -> Int? {
   claim @history.row((pharmacy, name, revision)) is some(saved)

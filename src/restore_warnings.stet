@@ -51,7 +51,11 @@ pub fn State.dropped_with_text(
 }
 
 // Returns the facts that a version still stated before this revision, and no longer did after it.
-// It reads back only as far as the edit's chains of replacements lead, and not from the start.
+// Those are the ones that the edit's new facts replace, directly or through a chain, and that the
+// version had taken in and not yet corrected.
+//
+// It walks back through the history, and stops once those chains have run out. Only later edits
+// take a fact in or replace it, so all that matters about a fact is known by the time it's reached.
 fn State.dropped_by(
   self,
   pharmacy: Str,
@@ -67,22 +71,10 @@ fn State.dropped_by(
     }
   }
 
-  // These are replaced by what the edit took in, and haven't been looked at yet.
-  var replaced = Set<Int>()
   new_facts = @taken_in_by(pharmacy, name, language, revision)
-  for done, number in new_facts {
-    invariant every edits: List<Edit> {
-      if @has_history(pharmacy, name, edits) and new_facts.all(fact => fact >= 1) {
-        every earlier: Int {
-          replaced.has(earlier) == any later in new_facts[..done] {
-            edit_at(edits, later) is some(made) and made.change.names_as_replaced(earlier)
-          }
-        }
-      }
-    }
 
-    replaced.extend(@replaced_by(pharmacy, name, number))
-  }
+  // The facts that are known to be on those chains, and that the walk hasn't reached yet.
+  var pending = @replaced_by_any(pharmacy, name, new_facts)
 
   prove every edits: List<Edit> {
     if @has_sound_history(pharmacy, name, edits, revision) {
@@ -97,20 +89,21 @@ fn State.dropped_by(
     if @has_sound_history(pharmacy, name, edits, revision) {
       every earlier in 1..revision {
         new_facts.any(later => replaces(edits, later, earlier))
-          == (replaced.has(earlier)
-            or any later in 1..revision { replaced.has(later) and replaces(edits, later, earlier) })
+          == (pending.has(earlier)
+            or any later in 1..revision { pending.has(later) and replaces(edits, later, earlier) })
       }
     }
   }
 
-  // Only later edits take a fact in or replace it, so both are known by the time it's reached.
-  var dropped = List<Int>(), taken = Set<Int>(), corrected = Set<Int>()
+  // What the version had taken in and corrected before this edit, as far as the walk has found.
+  var had_taken = Set<Int>(), had_corrected = Set<Int>()
+  var dropped = List<Int>()
   for number in reverse 1..revision {
     invariant every edits: List<Edit> {
       if @has_history(pharmacy, name, edits) {
         every other: Int {
           has_taken_in(edits, revision - 1, language, other)
-            == (taken.has(other) or has_taken_in(edits, number - 1, language, other))
+            == (had_taken.has(other) or has_taken_in(edits, number - 1, language, other))
         }
       }
     }
@@ -119,8 +112,8 @@ fn State.dropped_by(
       if @has_sound_history(pharmacy, name, edits, revision) {
         every earlier in 1..number {
           has_corrected(edits, revision - 1, language, earlier)
-            == (corrected.has(earlier) or any later in 1..number {
-              (has_taken_in(edits, revision - 1, language, later) or corrected.has(later))
+            == (had_corrected.has(earlier) or any later in 1..number {
+              (has_taken_in(edits, revision - 1, language, later) or had_corrected.has(later))
                 and replaces(edits, later, earlier)
             })
         }
@@ -132,8 +125,8 @@ fn State.dropped_by(
         every earlier in 1..number {
           has_corrected(edits, revision, language, earlier)
             == (has_corrected(edits, revision - 1, language, earlier)
-              or replaced.has(earlier)
-              or any later in 1..number { replaced.has(later) and replaces(edits, later, earlier) })
+              or pending.has(earlier)
+              or any later in 1..number { pending.has(later) and replaces(edits, later, earlier) })
         }
       }
     }
@@ -146,15 +139,17 @@ fn State.dropped_by(
       }
     }
 
-    if replaced.is_empty() { break }
+    if pending.is_empty() { break }
 
-    taken.extend(@taken_in_by(pharmacy, name, language, number))
-    is_replaced = replaced.swap_remove(number)
-    if taken.has(number) or corrected.has(number) {
-      if is_replaced and not corrected.has(number) { dropped.push(number) }
-      corrected.extend(@replaced_by(pharmacy, name, number))
-    } else if is_replaced {
-      replaced.extend(@replaced_by(pharmacy, name, number))
+    had_taken.extend(@taken_in_by(pharmacy, name, language, number))
+    is_on_chain = pending.swap_remove(number)
+    if had_taken.has(number) or had_corrected.has(number) {
+      // The chain ends here, since the version had already corrected all that this fact replaces.
+      if is_on_chain and not had_corrected.has(number) { dropped.push(number) }
+      had_corrected.extend(@replaced_by(pharmacy, name, number))
+    } else if is_on_chain {
+      // The version never had this fact, so it may still have stated what this one replaces.
+      pending.extend(@replaced_by(pharmacy, name, number))
     }
   }
 
