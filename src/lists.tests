@@ -7,7 +7,7 @@ import ./languages { Language }
 import ./model { Model }
 import ./paging { Page }
 import ./scenes { add_pharmacy, assign, fact, log_in, sign_up, translation, with_server }
-import ./sections { Reopened }
+import ./state { Copied }
 
 with scenarios
 
@@ -34,7 +34,7 @@ data Source {
 
 data Dispute is Json { pharmacy: Text, section: Text, facts: List<Contested> }
 data Contested { fact: Int, conflicts_with: List<Int> }
-data Outcome is Json { dropped: List<Int>, unseen: List<Unseen>, copies: List<Reopened> }
+data Outcome is Json { dropped: List<Int>, unseen: List<Unseen>, copies: List<Copied> }
 data Unseen { fact: Int, origin: Language, summary: Text }
 
 // One section of one pharmacy. `replies` has the reply to each revision.

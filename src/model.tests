@@ -4,7 +4,7 @@ import ./edits { make }
 import ./languages { Language, per_language }
 import ./sections { Change, Edit, NewFact, Reopened, Restore, Section, Translation, Withdrawal }
 import ./sources
-import ./state as store { SavedEdit, State }
+import ./state as store { Copied, SavedEdit, State }
 
 // `known` has each fact that the text has ever taken in, with the translations that it last came
 // through, by their revisions. `lacked` is what a new fact's version lacked at the time, and
@@ -139,7 +139,7 @@ pub fn Model.can_restore(self, revision: Int) -> Bool {
 }
 
 // What each version has by a translation from a revision that restoring this one would undo.
-pub fn Model.copies(self, from_revision: Int) -> List<Reopened> {
+pub fn Model.copies(self, from_revision: Int) -> List<Copied> {
   Revision { language, text, .. } = @revisions[from_revision - 1]
   undone = List.filled_by(@revisions.size, at => at + 1).filter(number => {
     revision = @revisions[number - 1]
@@ -147,7 +147,7 @@ pub fn Model.copies(self, from_revision: Int) -> List<Reopened> {
   })
 
   Language.all
-    .map(version => Reopened {
+    .map(version => Copied {
       language: version,
       facts: @translated(version).filter(fact => {
         last = @known(version)[fact].last() else panic("it was translated")

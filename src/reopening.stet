@@ -4,7 +4,7 @@ part of sections
 // `base` is the latest revision of the version that got these facts wrong.
 pub data Withdrawal { language: Language, base: Int, facts: List<Int>, reason: Line }
 
-// What one version lost by a withdrawal, or has copied from a text that a restore undoes.
+// What one version lost by a withdrawal.
 pub data Reopened { language: Language, facts: List<Int> }
 pub Reopened is Json
 

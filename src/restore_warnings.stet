@@ -2,6 +2,10 @@
 // whichever release saved that.
 part of state
 
+// The standing facts that one version has copied from the texts that a restore undoes.
+pub data Copied { language: Language, facts: List<Int> }
+pub Copied is Json
+
 // Whether `edits` is a section's stored history, and names no fact before it's written. That's true
 // of each history that a section follows.
 spec fn State.has_sound_history(
@@ -196,17 +200,17 @@ pub fn State.copies_undone(
   name: Str,
   section: Section,
   from_revision: Int,
-) -> List<Reopened> {
+) -> List<Copied> {
   claim every language: Language {
     every number: Int {
-      is_reopened(result, language, number)
+      result.any(version => version.language == language and version.facts.has(number))
         == @is_copy(pharmacy, name, section, from_revision, language, number)
     }
   }
 
   copied = per_language(language => @copies_in(pharmacy, name, section, from_revision, language))
   Language.all
-    .map(language => Reopened { language, facts: copied.at(language) })
+    .map(language => Copied { language, facts: copied.at(language) })
     .filter(version => not version.facts.is_empty())
 }
 

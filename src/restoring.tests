@@ -1,7 +1,7 @@
 // Putting an earlier text back.
 import json
 import tasks
-import server/scenarios { Reply, anonymous, wait }
+import server/scenarios { anonymous, wait }
 import ./scenes {
   Directory, assign, fact, of_versions, restore, translation, with_directory, withdrawal, wording,
 }
@@ -25,13 +25,13 @@ fn reads(chur: Directory, language: Str) -> Text {
   "{shown.int_at("versions.{language}.revision")}: {shown.text_at("versions.{language}.text")}"
 }
 
-fn refusal(reply: Reply) -> Text {
+fn refusal(reply: scenarios.Reply) -> Text {
   expect reply.status() == 409
   reply.text_at("error")
 }
 
 // Returns the work of someone who translates from German into French.
-fn french_work(chur: Directory) -> Reply {
+fn french_work(chur: Directory) -> scenarios.Reply {
   expect assign(chur.admin, chur.translator, `{"reads":["de"],"writes":["fr"]}`).status() == 200
   chur.translator.get("/work")
 }

@@ -1,4 +1,5 @@
 // The stored data, and the rules that every change to it has to pass.
+import json { Json }
 import server/saved_state { Tx }
 import server/store
 import ./access { Assignment, Rights }
@@ -6,8 +7,8 @@ import ./audit
 import ./languages { Language, per_language }
 import ./sections {
   Edit, Reopened, Section, Sources, Translation, Withdrawal, drops, edit_at, has_corrected,
-  has_taken_in, is_reopened, replaces, replaces_only_earlier_facts, still_states,
-  takes_in_only_past_facts, withdrawal_at, written_at,
+  has_taken_in, replaces, replaces_only_earlier_facts, still_states, takes_in_only_past_facts,
+  withdrawal_at, written_at,
 }
 import ./texts { Line }
 
