@@ -2,7 +2,7 @@
 // every change, so it shares no logic with the code that makes edits, reconciliations and
 // withdrawals.
 import ./languages { Language }
-import ./sections { Edit, Fact, Reopened, Section, Sources, Version, Withdrawal }
+import ./sections { Edit, Fact, Provenance, Reopened, Section, Version, Withdrawal }
 
 // `made` is none if no edit was recorded, and `reopened` is empty if no withdrawal was. This leaves
 // conflicts to `explains_conflicts`.
@@ -175,10 +175,10 @@ pub fn were_reconciled(facts: [Int], was: Section, now: Section) -> Bool {
 pub fn reopens_just_the_copies(
   made: Withdrawal,
   reopened: [Reopened],
-  sources: Sources,
+  provenance: Provenance,
   was: Section,
 ) -> Bool {
-  claim result == (was.may_lose(made) and was.reopens(made, sources, reopened))
+  claim result == (was.may_lose(made) and was.reopens(made, provenance, reopened))
 
   fits = made.base == (was.versions.at(made.language)?.revision else 0)
     and not made.facts.is_empty()
@@ -189,20 +189,21 @@ pub fn reopens_just_the_copies(
 
   names_no_other = reopened.all(version => version.facts.all(number => made.facts.has(number)))
   fits and names_no_other and made.facts.all(number => Language.all.all(language => {
-    is_copy = source(was, sources, language, number) is some(from) and lists(reopened, from, number)
+    is_copy =
+      source(was, provenance, language, number) is some(from) and lists(reopened, from, number)
     lists(reopened, language, number) == (language == made.language or is_copy)
   }))
 }
 
 // The language that a version has a fact from, if it has it by a translation.
-fn source(section: Section, sources: Sources, language: Language, number: Int) -> Language? {
+fn source(section: Section, provenance: Provenance, language: Language, number: Int) -> Language? {
   claim result
     == if section.facts.get(number) is some(fact) {
-      fact.source_of(language, sources)
+      fact.source_of(language, provenance)
     } else {
       none
     }
 
   since = try credit(section, language, number)
-  if section.facts[number].origin == language { none } else { sources.get(since) }
+  if section.facts[number].origin == language { none } else { provenance.get(since) }
 }

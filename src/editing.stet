@@ -160,8 +160,8 @@ fn withdraw(
 
     facts = form.facts.sorted()
     new = Withdrawal { language: form.language, base: form.base, facts, reason: form.reason }
-    sources = state.sources(pharmacy, section, row, facts)
-    reopened = row.withdraw(new, sources) catch refusal { fail refusal.to_error() }
+    provenance = state.provenance(pharmacy, section, row, facts)
+    reopened = row.withdraw(new, provenance) catch refusal { fail refusal.to_error() }
     saved = SavedWithdrawal {
       content: new,
       reopened,

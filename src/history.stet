@@ -87,7 +87,7 @@ pub proof fn lacking_is_exact(section: Section, history: [Edit], language: Langu
 }
 
 // The very text that a translator read had each fact that they're credited with (rule 4).
-// `State.rules` sees to it that a translation names that text's language.
+// A rule of the store sees to it that a translation names that text's language.
 pub proof fn credit_comes_from_the_text_read(
   was: Section,
   now: Section,
@@ -106,7 +106,7 @@ pub proof fn credit_comes_from_the_text_read(
 
 // A translator is told to drop all that a correction replaces and their version still states,
 // and nothing that it has already had corrected (rule 7).
-pub proof fn outdated_is_exact(
+pub proof fn outdated_of_correction_is_exact(
   section: Section,
   history: [Edit],
   language: Language,
@@ -135,11 +135,17 @@ pub proof fn no_standing_fact_is_outdated(
   prove section.includes(section.facts[correction].origin, correction)
 }
 
-// Whoever is handed a source is warned of each replaced fact in it, and of nothing else (rule 8).
-pub proof fn warning_is_exact(section: Section, history: [Edit], source: Language, number: Int) {
+// Whoever reads a version, or is handed it as a source, is warned of each replaced fact in it, and
+// of nothing else (rule 8).
+pub proof fn outdated_of_version_is_exact(
+  section: Section,
+  history: [Edit],
+  language: Language,
+  number: Int,
+) {
   require section.follows(history)
-  claim section.outdated_in(source).has(number)
-    == (still_states(history, section.last_edit, source, number)
+  claim section.outdated_in(language).has(number)
+    == (still_states(history, section.last_edit, language, number)
       and not stands(history, section.last_edit, number))
 }
 

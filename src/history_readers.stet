@@ -89,14 +89,20 @@ fn State.translation_at(self, pharmacy: Str, name: Str, revision: Int) -> Transl
 
 // Finds where each version of a stored section last took these facts from. Every release has kept
 // that in the history, so older data needs no upgrade.
-pub fn State.sources(self, pharmacy: Str, name: Str, section: Section, facts: [Int]) -> Sources {
+pub fn State.provenance(
+  self,
+  pharmacy: Str,
+  name: Str,
+  section: Section,
+  facts: [Int],
+) -> Provenance {
   claim section.is_covered_by(result, facts)
-  claim @has_sources(pharmacy, name, result)
+  claim @has_provenance(pharmacy, name, result)
 
-  var sources = Sources()
+  var provenance = Provenance()
   for revision in section.translations_of(facts) {
-    sources[revision] = @translation_at(pharmacy, name, revision).source
+    provenance[revision] = @translation_at(pharmacy, name, revision).source
   }
 
-  sources
+  provenance
 }

@@ -266,9 +266,9 @@ pub proof fn edit_keeps_lineage(
   prove now.has_lineage_of(history)
 }
 
-// Whether these are the sources that the history gives.
-pub spec fn has_sources(history: [Edit], sources: Sources) -> Bool {
-  every revision, source in sources {
+// Whether each of these translations is in the history, and was made from that language.
+pub spec fn has_provenance(history: [Edit], provenance: Provenance) -> Bool {
+  every revision, source in provenance {
     if revision >= 1 {
       edit_at(history, revision) is some(made)
         and made.change is :translation(translation)
@@ -282,7 +282,7 @@ pub spec fn Section.is_reopened_by(
   self,
   was: Section,
   new: Withdrawal,
-  sources: Sources,
+  provenance: Provenance,
   reopened: [Reopened],
 ) -> Bool {
   opaque
@@ -291,21 +291,21 @@ pub spec fn Section.is_reopened_by(
     and @versions == was.versions
     and @last_withdrawal == was.last_withdrawal + 1
     and was.may_lose(new)
-    and was.is_covered_by(sources, new.facts)
-    and was.reopens(new, sources, reopened)
+    and was.is_covered_by(provenance, new.facts)
+    and was.reopens(new, provenance, reopened)
     and has_reopened(@facts, was.facts, reopened, @last_withdrawal)
     and every history: List<Edit> {
       if was.follows(history) { @follows(history) }
     }
 }
 
-// Whether `sources` has each translation by which a version has one of these facts.
-pub spec fn Section.is_covered_by(self, sources: Sources, facts: [Int]) -> Bool {
+// Whether `provenance` has each translation by which a version has one of these facts.
+pub spec fn Section.is_covered_by(self, provenance: Provenance, facts: [Int]) -> Bool {
   every number in facts {
     every language: Language {
       if credited_since(@facts, language, number) is some(since)
           and language != @facts[number].origin {
-        sources.has(since)
+        provenance.has(since)
       }
     }
   }
@@ -339,7 +339,7 @@ proof fn nothing_becomes_sound(
 proof fn just_the_copies_turn_unsound(
   was: Section,
   new: Withdrawal,
-  sources: Sources,
+  provenance: Provenance,
   reopened: [Reopened],
   history: [Edit],
   withdrawals: [Withdrawal],
@@ -347,10 +347,10 @@ proof fn just_the_copies_turn_unsound(
   number: Int,
   since: Int,
 ) {
-  require was.traces(history, withdrawals) and has_sources(history, sources)
+  require was.traces(history, withdrawals) and has_provenance(history, provenance)
   require was.may_lose(new)
-    and was.is_covered_by(sources, new.facts)
-    and was.reopens(new, sources, reopened)
+    and was.is_covered_by(provenance, new.facts)
+    and was.reopens(new, provenance, reopened)
   require withdrawal_at(withdrawals, was.last_withdrawal + 1) == new
   require credited_since(was.facts, language, number) == since
   decreases since
@@ -364,7 +364,7 @@ proof fn just_the_copies_turn_unsound(
     just_the_copies_turn_unsound(
       was,
       new,
-      sources,
+      provenance,
       reopened,
       history,
       withdrawals,
@@ -379,13 +379,13 @@ pub proof fn withdrawal_keeps_lineage(
   was: Section,
   now: Section,
   new: Withdrawal,
-  sources: Sources,
+  provenance: Provenance,
   reopened: [Reopened],
   history: [Edit],
   withdrawals: [Withdrawal],
 ) {
-  require was.traces(history, withdrawals) and has_sources(history, sources)
-  require now.is_reopened_by(was, new, sources, reopened)
+  require was.traces(history, withdrawals) and has_provenance(history, provenance)
+  require now.is_reopened_by(was, new, provenance, reopened)
   require withdrawal_at(withdrawals, now.last_withdrawal) == new
   claim now.traces(history, withdrawals)
 
@@ -418,7 +418,7 @@ pub proof fn withdrawal_keeps_lineage(
     nothing_becomes_sound(history, withdrawals, count, taken, number)
     if was.includes(language, number) {
       just_the_copies_turn_unsound(
-        was, new, sources, reopened, history, withdrawals, language, number, taken,
+        was, new, provenance, reopened, history, withdrawals, language, number, taken,
       )
     }
   }

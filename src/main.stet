@@ -45,7 +45,7 @@ pub fn main() {
   // Check the settings first, since opening the data may upgrade it, and that can't be undone.
   http_config.validate(host)
   with saved_state.Store = database.open() {
-    upgrade.restore_statements()
+    upgrade.fill_in_statements()
     accounts.add_admin()
     cores.each(config.core_count(port), _ => {
       http.serve(

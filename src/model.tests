@@ -301,17 +301,17 @@ fn restore(edit section: Section, edit model: Model, from_revision: Int) -> Bool
 }
 
 fn withdraw(edit section: Section, edit model: Model, language: Language, named: [Int]) {
-  var sources = Map<Int, Language>()
+  var provenance = sections.Provenance()
   for at, revision in model.revisions {
-    if revision.source is some(source) { sources[at + 1] = source }
+    if revision.source is some(source) { provenance[at + 1] = source }
   }
 
   facts = Set.of(named).keys().sorted()
   new = Withdrawal { language, base: model.revision(language), facts, reason: "wrong" }
   if not facts.is_empty() and facts.all(fact => model.translated(language).has(fact)) {
-    expect section.withdraw(new, sources) == model.withdraw(language, facts, "wrong")
+    expect section.withdraw(new, provenance) == model.withdraw(language, facts, "wrong")
   } else {
-    expect section.withdraw(new, sources) fails _
+    expect section.withdraw(new, provenance) fails _
   }
 }
 

@@ -11,7 +11,7 @@ import ./refusals { Refusal }
 import ./statements { Statements }
 import ./texts { Line, Prose }
 
-part consistency, history, lineage, reopening
+part consistency, history, lineage, withdrawing
 
 pub const max_standing_facts = 200
 
@@ -97,7 +97,7 @@ pub type Section {
   claim every number, _ in @facts { number <= @last_edit }
   // A fact is never work for the language that it was written in.
   claim every _, fact in @facts { fact.is_in(fact.origin) }
-  claim every method except [restore_statements] {
+  claim every method except [fill_in_statements] {
     if (old self).is_consistent() { @is_consistent() }
   }
 
@@ -114,7 +114,7 @@ pub fn Section.new() -> Section {
 }
 
 // This is only for a section that was saved without them.
-pub fn Section.restore_statements(edit self, take statements: Statements) {
+pub fn Section.fill_in_statements(edit self, take statements: Statements) {
   require @statements.is_empty()
 
   // So it can't disturb a section that this release made.

@@ -6,7 +6,7 @@ import ./access { Assignment, Rights }
 import ./audit
 import ./languages { Language, per_language }
 import ./sections {
-  Edit, Reopened, Section, Sources, Translation, Withdrawal, drops, edit_at, has_corrected,
+  Edit, Provenance, Reopened, Section, Translation, Withdrawal, drops, edit_at, has_corrected,
   has_taken_in, replaces, replaces_only_earlier_facts, still_states, takes_in_only_past_facts,
   withdrawal_at, written_at,
 }
@@ -87,15 +87,20 @@ pub inline fn State.save_withdrawal(
   take section: Section,
   take saved: SavedWithdrawal,
 ) {
-  claim every sources: Sources {
+  claim every provenance: Provenance {
     if (old self).is_valid()
-        and (old self).has_sources(pharmacy, name, sources)
+        and (old self).has_provenance(pharmacy, name, provenance)
         and (old @sections).row((pharmacy, name)) is some(was)
-        and (old section).is_reopened_by(was, (old saved).content, sources, (old saved).reopened) {
+        and (old section).is_reopened_by(
+          was,
+          (old saved).content,
+          provenance,
+          (old saved).reopened,
+        ) {
       @is_valid()
     }
   } by {
-    withdrawal_keeps_validity(old self, self, pharmacy, name, sources)
+    withdrawal_keeps_validity(old self, self, pharmacy, name, provenance)
   }
 
   @withdrawals.insert((pharmacy, name, section.last_withdrawal), saved)

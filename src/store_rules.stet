@@ -208,11 +208,11 @@ inline fn guard_withdrawals(before: State, after: State, edit tx: Tx) {
     saved = row else return true
     was = before.sections.get((pharmacy, name)) else return false
     now = sections.get((pharmacy, name)) else return false
-    sources = before.sources(pharmacy, name, was, saved.content.facts)
+    provenance = before.provenance(pharmacy, name, was, saved.content.facts)
     number == was.last_withdrawal + 1
       and number == now.last_withdrawal
       and saved.after == was.last_edit
-      and audit.reopens_just_the_copies(saved.content, saved.reopened, sources, was)
+      and audit.reopens_just_the_copies(saved.content, saved.reopened, provenance, was)
   })
 
   kept_as_made = tx.keeps_rule("a withdrawal is recorded once, with just its copies", is_as_made)

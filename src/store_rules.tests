@@ -1,4 +1,4 @@
-// These tests break each rule in `State.rules` on purpose. The routes never do, so nothing else
+// These tests break each of the store's rules on purpose. The routes never do, so nothing else
 // would notice if a rule were weakened or removed.
 import ./languages { Language }
 import ./sections { Change, NewFact, Restore, Translation }
@@ -345,7 +345,7 @@ fn copied_state() -> State {
   state
 }
 
-const true_sources: List<(Int, Language)> = [(3, :de), (4, :fr), (5, :de), (6, :it)]
+const true_provenance: List<(Int, Language)> = [(3, :de), (4, :fr), (5, :de), (6, :it)]
 
 // Withdraws facts from French in the section alone, and returns the record that should go with
 // that.
@@ -353,11 +353,11 @@ fn reopen(
   edit state: State,
   facts: List<Int>,
   author: Str = "ann",
-  sources: List<(Int, Language)> = true_sources,
+  provenance: List<(Int, Language)> = true_provenance,
 ) -> SavedWithdrawal {
   var section = state.sections.get(key) else panic("it has been made")
   content = Withdrawal { language: :fr, base: 3, facts, reason: "19 h" }
-  reopened = section.withdraw(content, Map.of_pairs(sources)) catch _ { panic("it's valid") }
+  reopened = section.withdraw(content, Map.of_pairs(provenance)) catch _ { panic("it's valid") }
   state.sections.put(key, section)
   SavedWithdrawal { content, reopened, after: 6, author, at: Moment.epoch() }
 }
@@ -385,7 +385,7 @@ test "no version loses a fact without a record" {
 test "a withdrawal that misses a copy, or takes more than the copies, is refused" {
   wrong = each((4, Language.de), (5, Language.fr), (6, Language.de))
   expect staff_break("just its copies", copied_state(), state => {
-    saved = reopen(edit state, [1, 2], sources: true_sources + [wrong])
+    saved = reopen(edit state, [1, 2], provenance: true_provenance + [wrong])
     file(edit state, saved)
   })
 }

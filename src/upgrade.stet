@@ -5,29 +5,29 @@ import ./statements { Statements }
 
 // Works out what each version still states, in the sections that were saved without that. This has
 // to finish before any request is served. If it's cut short, the next start does the rest.
-pub fn restore_statements() {
+pub fn fill_in_statements() {
   var keys = List<(Text, Text)>()
   for row in database.state().sections.all() {
     if row.value().statements.is_empty() { keys.push(row.key()) }
   }
 
   for batch in keys.chunks(50) {
-    save(batch.map(key => Restored { key, statements: replay(database.state(), key) }))
+    save(batch.map(key => Replayed { key, statements: replay(database.state(), key) }))
   }
 }
 
-data Restored { key: (Text, Text), statements: Statements }
+data Replayed { key: (Text, Text), statements: Statements }
 
 // Nothing limits how many replaced facts a version states, so a batch may be too large for one
 // change. The store then saves none of it.
-fn save(batch: [Restored]) {
+fn save(batch: [Replayed]) {
   decreases batch.size
 
   database.change(rules.no_caller(), (state, _) => {
-    for restored in batch {
+    for replayed in batch {
       _ = state.sections.update(
-        restored.key,
-        section => section.restore_statements(restored.statements),
+        replayed.key,
+        section => section.fill_in_statements(replayed.statements),
       )
     }
   }) catch refusal {

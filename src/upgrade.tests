@@ -222,7 +222,7 @@ const many_old_sections = embed "../test/many-old-sections/"
 fn expect_upgrade_within(max_change_bytes: store.ChangeSize) {
   scenarios.run(main.main, autostart: false, files: many_old_sections, () => {
     with saved_state.Store = database.open_in(".", saved_state.Options { max_change_bytes }) {
-      restore_statements()
+      fill_in_statements()
 
       upgraded = database.state().sections.all().values()
       expect upgraded.size == 60
@@ -274,7 +274,7 @@ fn take_old_step(edit model: Model, step: OldStep) -> (Language, Change)? {
   }
 }
 
-test "what's restored from any old history agrees with the model" (steps: OldSteps) {
+test "what's replayed from any old history agrees with the model" (steps: OldSteps) {
   var old_state = State {}, model = Model {}
   for step in steps {
     (language, change) = take_old_step(edit model, step) else continue
@@ -285,13 +285,13 @@ test "what's restored from any old history agrees with the model" (steps: OldSte
 
   model.expect_same_dropped(old_state)
 
-  restored = replay(old_state, ("chur", "access"))
+  replayed = replay(old_state, ("chur", "access"))
   numbers = List.filled_by(model.revisions.size, at => at + 1)
   for language in Language.all {
-    expect numbers.filter(number => restored.states(language, number))
+    expect numbers.filter(number => replayed.states(language, number))
       == model.still_stated(language)
     for number in model.standing() {
-      expect restored.outdated(language, number) == model.outdated(language, number)
+      expect replayed.outdated(language, number) == model.outdated(language, number)
     }
   }
 }

@@ -20,9 +20,9 @@ spec fn State.has_withdrawals(self, pharmacy: Text, name: Text, withdrawals: [Wi
   }
 }
 
-// Whether each of these is the source of a translation that's on record.
-spec fn State.has_sources(self, pharmacy: Text, name: Text, sources: Sources) -> Bool {
-  every revision, source in sources {
+// Whether each of these translations is on record, and was made from that language.
+spec fn State.has_provenance(self, pharmacy: Text, name: Text, provenance: Provenance) -> Bool {
+  every revision, source in provenance {
     @history.row((pharmacy, name, revision)) is some(saved)
       and saved.content.change is :translation(translation)
       and translation.source == source
@@ -110,13 +110,14 @@ proof fn withdrawal_keeps_validity(
   after: State,
   pharmacy: Text,
   name: Text,
-  sources: Sources,
+  provenance: Provenance,
 ) {
-  require after.extends(before, pharmacy, name) and before.has_sources(pharmacy, name, sources)
+  require after.extends(before, pharmacy, name)
+    and before.has_provenance(pharmacy, name, provenance)
   require before.sections.row((pharmacy, name)) is some(was)
     and after.sections.row((pharmacy, name)) is some(now)
     and after.withdrawals.row((pharmacy, name, now.last_withdrawal)) is some(saved)
-    and now.is_reopened_by(was, saved.content, sources, saved.reopened)
+    and now.is_reopened_by(was, saved.content, provenance, saved.reopened)
 
   claim if before.is_valid() { after.is_valid() }
 
@@ -139,7 +140,7 @@ proof fn withdrawal_keeps_validity(
   } by {
     prove before.has_withdrawals(pharmacy, name, withdrawals) and before.is_valid_at(pharmacy, name)
     sections.withdrawal_keeps_lineage(
-      was, now, saved.content, sources, saved.reopened, edits, withdrawals,
+      was, now, saved.content, provenance, saved.reopened, edits, withdrawals,
     )
   }
 

@@ -9,7 +9,7 @@ pub data Reopened { language: Language, facts: List<Int> }
 pub Reopened is Json
 
 // The language that each translation was made from, by its revision. Only the history has that.
-pub type Sources = Map<Int, Language>
+pub type Provenance = Map<Int, Language>
 
 // Returns the number of the withdrawal that took this fact from a version, if it still lacks it.
 pub fn Fact.withdrawal_from(self, language: Language) -> Int? {
@@ -31,31 +31,31 @@ pub spec fn Section.has_lost(self, language: Language, number: Int) -> Bool {
 }
 
 // The language that a version has this fact from, if it has it by a translation.
-pub spec fn Fact.source_of(self, language: Language?, sources: Sources) -> Language? {
+pub spec fn Fact.source_of(self, language: Language?, provenance: Provenance) -> Language? {
   version = try language
   :included(since, _) = @coverage.at(version) else return none
-  if version == @origin { none } else { sources.get(since) }
+  if version == @origin { none } else { provenance.get(since) }
 }
 
 // Whether this fact passed through `via` on its way to a version, or that version is `via` itself.
-fn Fact.came_through(self, language: Language, via: Language, sources: Sources) -> Bool {
-  claim result == @leads_to(language, via, sources)
+fn Fact.came_through(self, language: Language, via: Language, provenance: Provenance) -> Bool {
+  claim result == @leads_to(language, via, provenance)
 
   var reached = language
   for _ in Language.all {  // It can't have passed through any of them twice.
     if reached == via { return true }
     revision = @translation_into(reached) else return false
-    reached = sources[revision]
+    reached = provenance[revision]
   }
 
   false
 }
 
 // With four languages, a fourth step back could only find one of these again.
-spec fn Fact.leads_to(self, language: Language, via: Language, sources: Sources) -> Bool {
-  first = @source_of(language, sources)
-  second = @source_of(first, sources)
-  language == via or first == via or second == via or @source_of(second, sources) == via
+spec fn Fact.leads_to(self, language: Language, via: Language, provenance: Provenance) -> Bool {
+  first = @source_of(language, provenance)
+  second = @source_of(first, provenance)
+  language == via or first == via or second == via or @source_of(second, provenance) == via
 }
 
 // Returns the standing facts that a version lost by a withdrawal and still lacks.
@@ -95,14 +95,19 @@ pub spec fn Section.may_lose(self, new: Withdrawal) -> Bool {
 
 // Whether `reopened` has the withdrawal's facts in its own version, and in each that took them from
 // one that's reopened, and nothing else.
-pub spec fn Section.reopens(self, new: Withdrawal, sources: Sources, reopened: [Reopened]) -> Bool {
+pub spec fn Section.reopens(
+  self,
+  new: Withdrawal,
+  provenance: Provenance,
+  reopened: [Reopened],
+) -> Bool {
   every language: Language {
     every number: Int {
       is_reopened(reopened, language, number)
         == (new.facts.has(number)
           and (language == new.language
             or (@facts.get(number) is some(fact)
-              and fact.source_of(language, sources) is some(source)
+              and fact.source_of(language, provenance) is some(source)
               and is_reopened(reopened, source, number))))
     }
   }
@@ -135,16 +140,16 @@ pub spec fn has_same_facts(facts: Map<Int, Fact>, was: Map<Int, Fact>) -> Bool {
     and every number, fact in facts { fact == Fact { ..was[number], coverage: fact.coverage } }
 }
 
-// Makes the withdrawal, whose number is then `last_withdrawal`, or fails with a Refusal. `sources`
-// has to cover the translations of its facts.
-pub fn Section.withdraw(edit self, new: Withdrawal, sources: Sources) -> List<Reopened> {
+// Makes the withdrawal, whose number is then `last_withdrawal`, or fails with a Refusal.
+// `provenance` has to cover the translations of its facts.
+pub fn Section.withdraw(edit self, new: Withdrawal, provenance: Provenance) -> List<Reopened> {
   claim if fails { identical(self, old self) }
   claim succeeds == (old self).may_lose(new)
 
   // It takes its facts from its own version and from the copies, and says so.
   claim if succeeds {
     @last_withdrawal == old @last_withdrawal + 1
-      and (old self).reopens(new, sources, result)
+      and (old self).reopens(new, provenance, result)
       and has_reopened(@facts, old @facts, result, @last_withdrawal)
   }
 
@@ -177,8 +182,8 @@ pub fn Section.withdraw(edit self, new: Withdrawal, sources: Sources) -> List<Re
     if (old self).follows(history) { @follows(history) }
   }
 
-  claim if succeeds and (old self).is_covered_by(sources, new.facts) {
-    @is_reopened_by(old self, new, sources, result)
+  claim if succeeds and (old self).is_covered_by(provenance, new.facts) {
+    @is_reopened_by(old self, new, provenance, result)
   }
 
   if new.base != @revision(new.language) { fail Refusal.stale_base }
@@ -188,17 +193,18 @@ pub fn Section.withdraw(edit self, new: Withdrawal, sources: Sources) -> List<Re
     fail Refusal.not_translated
   }
 
-  reopened = @copies_of(new, sources)
+  reopened = @copies_of(new, provenance)
   @last_withdrawal += 1
   mark_withdrawn(edit @facts, reopened, @last_withdrawal)
   reopened
 }
 
-fn Section.copies_of(self, new: Withdrawal, sources: Sources) -> List<Reopened> {
-  claim if @may_lose(new) { @reopens(new, sources, result) }
+fn Section.copies_of(self, new: Withdrawal, provenance: Provenance) -> List<Reopened> {
+  claim if @may_lose(new) { @reopens(new, provenance, result) }
 
   reopened = Language.all.filter_map(language => {
-    lost = new.facts.filter(number => @facts[number].came_through(language, new.language, sources))
+    lost =
+      new.facts.filter(number => @facts[number].came_through(language, new.language, provenance))
     if lost.is_empty() { none } else { Reopened { language, facts: lost } }
   })
 
@@ -207,17 +213,17 @@ fn Section.copies_of(self, new: Withdrawal, sources: Sources) -> List<Reopened> 
       is_reopened(reopened, language, number)
         == (new.facts.has(number)
           and @facts.get(number) is some(fact)
-          and fact.leads_to(language, new.language, sources))
+          and fact.leads_to(language, new.language, provenance))
     }
   }
 
   prove every language: Language {
     every number in new.facts {
       if @facts.get(number) is some(fact) {
-        fact.leads_to(language, new.language, sources)
+        fact.leads_to(language, new.language, provenance)
           == (language == new.language
-            or (fact.source_of(language, sources) is some(source)
-              and fact.leads_to(source, new.language, sources)))
+            or (fact.source_of(language, provenance) is some(source)
+              and fact.leads_to(source, new.language, provenance)))
       }
     }
   }

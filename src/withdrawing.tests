@@ -1,16 +1,16 @@
 import ./edits { carry, make, state_fact }
 
-// A section, with the sources of its translations, which a server would find in its history.
-data Traced { section: Section = Section(), sources: Sources = Map() }
+// A section, with the provenance of its translations, which a server would find in its history.
+data Traced { section: Section = Section(), provenance: Provenance = Map() }
 
 fn Traced.carry(edit self, source: Language, target: Language, facts: List<Int>) {
-  @sources[carry(edit @section, source, target, facts)] = source
+  @provenance[carry(edit @section, source, target, facts)] = source
 }
 
 // Returns what was reopened. "it [1]" means that Italian lost fact 1.
 fn Traced.withdraw(edit self, language: Language, facts: List<Int>) -> List<Text> {
   new = Withdrawal { language, base: @section.revision(language), facts, reason: "wrong" }
-  @section.withdraw(new, @sources).map(version => "{version.language} {version.facts}")
+  @section.withdraw(new, @provenance).map(version => "{version.language} {version.facts}")
 }
 
 // Each language translates fact 1 from the one before it.
@@ -59,7 +59,7 @@ test "only a standing fact that a version has translated can be withdrawn from i
   before = copy traced.section
 
   late = Withdrawal { language: :fr, base: each(0, 1, 3), facts: [], reason: "wrong" }
-  expect traced.section.withdraw(late, traced.sources) fails :stale_base
+  expect traced.section.withdraw(late, traced.provenance) fails :stale_base
   expect traced.withdraw(:fr, []) fails :empty_withdrawal
   expect traced.withdraw(:fr, [3, 99]) fails :not_standing
   expect traced.withdraw(:fr, [1, 3]) fails :not_translated
