@@ -63,64 +63,6 @@ pub spec fn Change.names_as_replaced(self, number: Int) -> Bool {
   self is :fact(fact) and fact.replaces.has(number)
 }
 
-// What an accepted edit does to the standing facts, their credits and the statements.
-pub spec fn Section.results_from(self, was: Section, new: Edit) -> Bool {
-  @last_edit == was.last_edit + 1
-    and was.permits(new)
-    and @has_facts_after(was, new.change)
-    and @has_credits_after(was, new)
-    and @has_losses_after(was, [])
-    and @statements.has_recorded(was.statements, @last_edit, new.language, new.change)
-}
-
-spec fn Section.permits(self, new: Edit) -> Bool {
-  match new.change {
-    :fact(fact) => every number in fact.replaces {
-      @facts.has(number) or @statements.states(new.language, number)
-    }
-    :wording | :restore(_) => true
-    :translation(translation) => every number in translation.facts {
-      @lacks(new.language, number) and @source_has(translation, number)
-    }
-  }
-}
-
-pub spec fn Section.has_origins_after(self, was: Section, new: Edit) -> Bool {
-  every number, fact in @facts {
-    if was.facts.get(number) is some(earlier) {
-      fact.summary == earlier.summary and fact.origin == earlier.origin
-    } else {
-      new.change is :fact(added) and fact.summary == added.summary and fact.origin == new.language
-    }
-  }
-}
-
-pub spec fn Section.has_facts_after(self, was: Section, change: Change) -> Bool {
-  every number: Int {
-    @facts.has(number)
-      == if number == @last_edit {
-        change is :fact(_)
-      } else {
-        was.facts.has(number) and not change.names_as_replaced(number)
-      }
-  }
-}
-
-pub spec fn Section.has_credits_after(self, was: Section, new: Edit) -> Bool {
-  every language: Language {
-    every number: Int {
-      if @facts.has(number) {
-        credited_since(@facts, language, number)
-          == if language == new.language and new.change.takes_in(@last_edit, number) {
-            some(@last_edit)
-          } else {
-            credited_since(was.facts, language, number)
-          }
-      }
-    }
-  }
-}
-
 pub spec fn Section.has_credits_without(self, was: Section, reopened: [Reopened]) -> Bool {
   opaque
 

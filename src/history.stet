@@ -218,18 +218,6 @@ pub spec fn Section.follows(self, history: [Edit]) -> Bool {
     and replaces_only_earlier_facts(history, @last_edit)
 }
 
-// Whether the section follows each history that `was` does, and that has this edit next.
-pub spec fn Section.continues(self, was: Section, new: Edit) -> Bool {
-  opaque
-
-  @last_edit == was.last_edit + 1
-    and (not @facts.is_empty()
-      or (was.facts.is_empty() and was.versions.at(new.language) is not none))
-    and every history: List<Edit> {
-      if was.follows(history) and edit_at(history, @last_edit) == new { @follows(history) }
-    }
-}
-
 spec fn Section.has_facts_of(self, history: [Edit]) -> Bool {
   every number: Int { @facts.has(number) == stands(history, @last_edit, number) }
 }

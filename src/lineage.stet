@@ -188,22 +188,6 @@ proof fn nothing_is_taken_in_early(
   }
 }
 
-// Whether an accepted edit made this of `was`, as far as credits go.
-pub spec fn Section.is_credited_for(self, was: Section, new: Edit) -> Bool {
-  opaque
-
-  @last_edit == was.last_edit + 1
-    and @last_withdrawal == was.last_withdrawal
-    and (new.change is not :translation(_) or was.permits(new))
-    and @has_facts_after(was, new.change)
-    and @has_origins_after(was, new)
-    and @has_credits_after(was, new)
-    and every language: Language {
-      @revision(language)
-        == if language == new.language { @last_edit } else { was.revision(language) }
-    }
-}
-
 pub proof fn edit_keeps_lineage(
   was: Section,
   now: Section,

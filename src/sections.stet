@@ -11,7 +11,7 @@ import ./refusals { Refusal }
 import ./statements { Statements }
 import ./texts { Line, Prose }
 
-part consistency, history, lineage, withdrawing
+part accepted_edits, consistency, history, lineage, withdrawing
 
 pub const max_standing_facts = 200
 
