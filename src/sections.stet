@@ -229,16 +229,7 @@ pub fn Section.reconcile(edit self, compatible: [Int]) {
       any earlier in compatible { (old self).in_conflict(earlier, later) }
     })
 
-  claim if succeeds {
-    every earlier: Int {
-      every later: Int {
-        @in_conflict(earlier, later)
-          == ((old self).in_conflict(earlier, later)
-            and not (compatible.has(earlier) and compatible.has(later)))
-      }
-    }
-  }
-
+  // It ends just the conflicts among them.
   claim if succeeds { @has_conflicts_after(old self, compatible) }
 
   // That does nobody's translation for them, and makes no work either.
@@ -287,145 +278,25 @@ pub fn Section.reconcile(edit self, compatible: [Int]) {
   }
 }
 
-// Makes the edit, whose number is then `last_edit`, or fails with a Refusal.
+// Makes the edit, whose number is then `last_edit`, or fails with a Refusal. accepted_edits.stet
+// spells out these claims, a subject at a time.
 pub fn Section.apply(edit self, new: Edit) {
   claim if fails { identical(self, old self) }
 
-  // Nobody overwrites a text that they haven't seen, or another language's.
+  // Nobody overwrites a text that they haven't seen.
   claim if new.base != (old self).revision(new.language) { fails }
-  claim if succeeds {
-    @last_edit == old @last_edit + 1
-      and @versions.at(new.language) == Version { revision: @last_edit, text: new.text }
+  claim if new.change is not :fact(_) or (old @facts).size <= 200 {
+    succeeds == (old self).accepts(new)
   }
 
-  claim every language: Language {
-    language == new.language or @versions.at(language) == (old @versions).at(language)
-  }
-
-  // A fact may begin in any language, however stale that version is.
-  claim if new.change is :fact(fact)
-      and new.base == (old self).revision(new.language)
-      and (old @facts).size < 200
-      and fact.replaces.all(number => (old @facts).has(number)) {
-    succeeds
-  }
-
-  // It may replace a fact that no longer stands just if its own version still states that.
-  claim if new.change is :fact(fact)
-      and new.base == (old self).revision(new.language)
-      and (old @facts).size < 200 {
-    succeeds == every number in fact.replaces {
-      (old @facts).has(number) or (old @statements).states(new.language, number)
-    }
-  }
-
-  // A full section can still be corrected, but can't grow.
-  claim if new.change is :fact(fact)
-      and new.base == (old self).revision(new.language)
-      and (old @facts).size == 200 {
-    succeeds
-      == (fact.replaces.any(number => (old @facts).has(number)) and every number in fact.replaces {
-        (old @facts).has(number) or (old @statements).states(new.language, number)
-      })
-  }
-
-  // A new fact is work for exactly the other three languages.
-  claim if succeeds and new.change is :fact(_) {
-    credited_since(@facts, new.language, @last_edit) == @last_edit
-      and every language: Language { @lacks(language, @last_edit) == (language != new.language) }
-  }
-
-  // It ends just the facts that it replaces, and changes no credit for the others.
-  claim if succeeds and new.change is :fact(fact) {
-    every number, earlier in old @facts {
-      @facts.get(number) == if fact.replaces.has(number) { none } else { some(earlier) }
-    }
-  }
-
-  // Whatever its kind, an edit leaves each fact with the summary and the origin that it began with.
-  claim if succeeds {
-    @has_facts_after(old self, new.change) and @has_origins_after(old self, new)
-  }
-
-  // No other fact appears, and no other kind of edit ends one.
-  claim every number, _ in @facts { number == @last_edit or (old @facts).has(number) }
-  claim if new.change is not :fact(_) {
-    @facts.keys() == (old @facts).keys() and has_same_facts(@facts, old @facts)
-  }
-
-  // A new fact is in conflict with just the standing facts that its author's version lacked.
-  claim if succeeds and new.change is :fact(_) {
-    every earlier: Int {
-      @in_conflict(earlier, @last_edit)
-        == (@facts.has(earlier) and (old self).lacks(new.language, earlier))
-    }
-  }
-
-  // No other edit starts a conflict or hides one, even if it brings both facts into one text.
-  claim if new.change is not :fact(_) {
-    every earlier: Int {
-      every later: Int {
-        @in_conflict(earlier, later) == (old self).in_conflict(earlier, later)
-      }
-    }
-  }
-
-  // Whatever its kind, an edit ends a conflict only by replacing one of its facts.
-  claim if succeeds { @has_conflicts_after(old self, []) }
-
-  // Any text can be reworded or restored, and that changes nothing about what any version lacks.
-  spec is_text_only = new.change is :wording | :restore(_)
-  claim if is_text_only { identical(@facts, old @facts) }
-  claim if is_text_only and (old @versions).at(new.language)?.revision == new.base { succeeds }
-  claim if is_text_only {
-    every language: Language { @is_current(language) == (old self).is_current(language) }
-  }
-
-  // Only a new fact makes work, so a translation sends nothing back.
-  claim if new.change is not :fact(_) {
-    every language: Language {
-      every number: Int {
-        if @lacks(language, number) { (old self).lacks(language, number) }
-      }
-    }
-  }
-
-  // A translation is accepted just if it names facts that its source had and its target lacks.
-  claim if new.change is :translation(translation)
-      and new.base == (old self).revision(new.language) {
-    succeeds
-      == (not translation.facts.is_empty() and every number in translation.facts {
-        (old self).lacks(new.language, number) and (old self).source_has(translation, number)
-      })
-  }
-
-  // It credits its own language with those facts, and changes no other credit.
-  claim if succeeds and new.change is :translation(translation) {
-    every language: Language {
-      every number: Int {
-        credited_since(@facts, language, number)
-          == if language == new.language and translation.facts.has(number) {
-            some(@last_edit)
-          } else {
-            credited_since(old @facts, language, number)
-          }
-      }
-    }
-  }
-
-  // Whatever its kind, an edit credits just what it takes in.
-  claim if succeeds { @has_credits_after(old self, new) }
-
-  // It withdraws nothing, and what was withdrawn stays so unless it's translated again.
-  claim @last_withdrawal == old @last_withdrawal
-  claim if succeeds { @has_losses_after(old self, []) }
+  claim if succeeds { @keeps_text_rules(old self, new) }
+  claim if succeeds { @keeps_fact_rules(old self, new) } by { cases new.change }
+  claim if succeeds { @keeps_credit_rules(old self, new) }
+  claim if succeeds { @keeps_conflict_rules(old self, new) } by { cases new.change }
 
   // Its version then states what it took in, and no longer what that replaces.
   claim if succeeds and (old self).is_consistent() { @results_from(old self, new) }
-
-  // A section begins with a fact, and some fact stands from then on.
-  claim if is_text_only and (old @versions).at(new.language) is none { fails }
-  claim if succeeds and @facts.is_empty() { is_text_only and (old @facts).is_empty() }
+  claim if succeeds { @is_credited_for(old self, new) }
 
   // A section goes on giving the answers that its whole history would.
   claim every history: List<Edit> {
@@ -435,8 +306,6 @@ pub fn Section.apply(edit self, new: Edit) {
   } by {
     edit_follows_history(old self, self, new, history)
   }
-
-  claim if succeeds { @is_credited_for(old self, new) }
 
   if new.base != @revision(new.language) { fail Refusal.stale_base }
   number = @last_edit + 1
@@ -467,6 +336,15 @@ fn add_fact(
   origin: Language,
   new: NewFact,
 ) {
+  claim if succeeds {
+    facts.get(number) is some(added) and every earlier: Int {
+      added.unaware_of.has(earlier)
+        == ((old facts).has(earlier)
+          and not new.replaces.has(earlier)
+          and credited_since(old facts, origin, earlier) is none)
+    }
+  }
+
   // The author may be correcting what another language has corrected already. That's accepted, and
   // the two corrections are then in conflict.
   if not new.replaces.all(other => facts.has(other) or statements.states(origin, other)) {
