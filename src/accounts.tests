@@ -1,8 +1,9 @@
 import tasks
 import server/saved_state
 import server/scenarios { Reply, TestClient, anonymous, day, kill, start, wait }
+import ./access { Assignment }
 import ./main
-import ./scenes { add_pharmacy, assign, fact, sign_up, with_directory, with_server }
+import ./scenes { add_pharmacy, assign, fact, id_of, refusal, sign_up, with_directory, with_server }
 
 with scenarios
 
@@ -34,11 +35,11 @@ test "a start that names an ordinary member as the admin changes neither her rol
 test "the only admin can't leave, and keeps their account, session and assignment" {
   with_server(() => {
     (chief, ann) = (scenes.log_in("chief"), sign_up("ann"))
-    expect assign(chief, chief, `{"writes":["it"]}`).status() == 200
+    assign(chief, chief, Assignment { writes: [:it] })
     before = chief.get("/me").body
 
     refused = chief.delete("/me")
-    expect refused.status() == 409 and refused.text_at("error") == "last_admin"
+    expect refusal(refused) == "last_admin"
     _ = add_pharmacy(chief, "Steinbock")
     wait(1m)  // An assignment would be removed in the background.
     kill()
@@ -49,7 +50,7 @@ test "the only admin can't leave, and keeps their account, session and assignmen
     expect chief.delete("/me").status() == 204
     expect chief.get("/me").status() == 401
     last = scenes.log_in("deputy").delete("/me")
-    expect last.status() == 409 and last.text_at("error") == "last_admin"
+    expect refusal(last) == "last_admin"
     expect ann.delete("/me").status() == 204
   })
 }
@@ -83,7 +84,7 @@ test "whoever leaves, together or in turn, all get to go but the last admin" (ro
       for turn, at in leavers {
         if is_member(everyone[at]) {
           expect at < admins.size
-          expect replies[turn].status() == 409 and replies[turn].text_at("error") == "last_admin"
+          expect refusal(replies[turn]) == "last_admin"
         } else {
           expect replies[turn].status() == 204
         }
@@ -106,8 +107,6 @@ test "whatever fails while the last two admins leave, one stays" {
     expect admins.count(is_member) == 1
   })
 }
-
-fn id_of(member: TestClient) -> Text { member.get("/me").text_at("id") }
 
 fn remove(caller: TestClient, id: Str) -> Reply { caller.delete("/members/{id}") }
 
@@ -134,7 +133,7 @@ test "a later admin shuts an earlier one out for good, and their edits stay" {
 
     expect second.get(chur.edits()).text_at("items.0.author") == chief
     last = second.delete("/me")
-    expect last.status() == 409 and last.text_at("error") == "last_admin"
+    expect refusal(last) == "last_admin"
   })
 }
 

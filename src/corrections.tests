@@ -1,6 +1,6 @@
 // What translators and staff are told to drop when a fact has been corrected.
 import server/scenarios
-import ./scenes { Directory, fact, translation, with_directory, wording }
+import ./scenes { Directory, fact, refusal, translation, with_directory, wording }
 
 with scenarios
 
@@ -19,7 +19,7 @@ test "each of two corrections drops the old fact, from just the versions that st
 
     chur.make([wording("it", 3)])
     expect chur.work() == expected
-    expect chur.staff.post("{chur.section()}/reconciliations", `{"facts":[4,5]}`).status() == 204
+    expect chur.staff.post(chur.reconciliations(), `{"facts":[4,5]}`).status() == 204
     expect chur.work() == expected
   })
 }
@@ -45,7 +45,7 @@ test "a version that has corrected a fact can't replace it again" {
   with_directory(chur => {
     correct_twice(chur)
     reply = chur.staff.post(chur.edits(), fact(language, base, "21:00", replaces: [1]))
-    expect reply.status() == 409 and reply.text_at("error") == "not_standing"
+    expect refusal(reply) == "not_standing"
   })
 }
 

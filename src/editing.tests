@@ -1,7 +1,6 @@
-import json
 import tasks
 import server/scenarios { anonymous }
-import ./scenes { assign, fact, restore, translation, with_directory, wording }
+import ./scenes { fact, refusal, restore, send_assignment, translation, with_directory, wording }
 
 with scenarios
 
@@ -19,12 +18,8 @@ test "staff state a fact, and a translator carries it on" {
 test "a translator changes no facts and no other language, and a stranger changes nothing" {
   with_directory(chur => {
     chur.make([fact("de", 0, "Rampe"), fact("fr", 0, "Escalier")])
-    (reconciliations, both) = ("{chur.section()}/reconciliations", `{"facts":[1,2]}`)
-    neighbor = scenes.sign_up("neighbor")
-    elsewhere = [scenes.add_pharmacy(chur.admin, "Capricorn")]
-    expect assign(chur.admin, neighbor, json.object().put("pharmacies", elsewhere).finish())
-        .status()
-      == 200
+    (reconciliations, both) = (chur.reconciliations(), `{"facts":[1,2]}`)
+    neighbor = chur.add_neighbor()
 
     for (caller, status) in [(chur.translator, 403), (neighbor, 403), (anonymous(), 401)] {
       for form in [fact("it", 0, "Scala"), wording("de", 1), translation("rm", 0, 1, [1])] {
@@ -36,7 +31,7 @@ test "a translator changes no facts and no other language, and a stranger change
 
     expect chur.staff.post(reconciliations, both).status() == 204
     expect chur.staff.post(reconciliations, both).text_at("error") == "no_conflict"
-    expect assign(chur.admin, chur.staff, `{}`).status() == 200
+    expect send_assignment(chur.admin, chur.staff, `{}`).status() == 200
     expect chur.staff.post(chur.edits(), wording("de", 1)).status() == 403
   })
 }
@@ -44,9 +39,7 @@ test "a translator changes no facts and no other language, and a stranger change
 test "each caller may make just their own kinds of edit, in their own languages" {
   (language, source) = each(("de", "fr"), ("fr", "it"), ("it", "rm"), ("rm", "de"))
   with_directory(chur => {
-    neighbor = scenes.sign_up("neighbor")
-    elsewhere = json.object().put("pharmacies", [scenes.add_pharmacy(chur.admin, "Capricorn")])
-    expect assign(chur.admin, neighbor, elsewhere.put("writes", ["rm"]).finish()).status() == 200
+    neighbor = chur.add_neighbor(writes: [:rm])
 
     // Whether they may state a fact, and whether they may reword, translate and restore.
     callers = [
@@ -82,7 +75,7 @@ test "a translation that isn't allowed gets 403, even if its source doesn't exis
     expect chur.translator.post(chur.edits(), translation("fr", 0, 99, [1])).status() == 403
 
     allowed = chur.translator.post(chur.edits(), translation("it", 0, 99, [1]))
-    expect allowed.status() == 409 and allowed.text_at("error") == "unknown_source"
+    expect refusal(allowed) == "unknown_source"
   })
 }
 
@@ -136,7 +129,7 @@ test "an edit that doesn't fit is refused with its reason, and uses up no revisi
     ]
     for (form, code) in refused {
       reply = chur.staff.post(chur.edits(), form)
-      expect reply.status() == 409 and reply.text_at("error") == code
+      expect refusal(reply) == code
     }
 
     malformed = [
@@ -189,7 +182,7 @@ test "an entry with no sections is current, and a refused edit doesn't give it o
 
     for (form, code) in [(wording("fr", 0), "no_text"), (restore("fr", 0, 1), "unknown_revision")] {
       reply = chur.staff.post(chur.edits(), form)
-      expect reply.status() == 409 and reply.text_at("error") == code
+      expect refusal(reply) == code
     }
 
     expect anonymous().get(entry).json_at("sections") == "[]"
@@ -218,7 +211,7 @@ test "a full section takes a fact only if that replaces one that stands" {
     chur.make(List.filled_by(199, at => fact("de", at + 3, "News")))
     for form in [fact("de", 202, "News"), fact("fr", 2, "20:00", replaces: [1])] {
       reply = chur.staff.post(chur.edits(), form)
-      expect reply.status() == 409 and reply.text_at("error") == "too_many_facts"
+      expect refusal(reply) == "too_many_facts"
     }
 
     accepted = chur.staff.post(chur.edits(), fact("fr", 2, "20:00", replaces: [1, 3]))

@@ -202,14 +202,6 @@ fn add_places(admin: TestClient) -> List<Place> {
   places
 }
 
-fn give(admin: TestClient, member: TestClient, assignment: Assignment) {
-  form = json.object()
-    .put("pharmacies", assignment.pharmacies)
-    .put("reads", assignment.reads)
-    .put("writes", assignment.writes)
-  expect assign(admin, member, form.finish()).status() == 200
-}
-
 fn page<T: Json + Owned>(caller: TestClient, path: Str, limit: Int, from: Str) -> Page<T> {
   found = json.decode<Page<T>>(caller.get("{path}?limit={limit}&from={from}").body)
   expect found.items.size <= limit
@@ -255,7 +247,7 @@ test "the lists have all of each caller's work and conflicts, and nothing else" 
     for limit in [1, 2, 200] {
       expect all_pages<Dispute>(admin, "/conflicts", limit) == disputes
       for assignment in assignments {
-        give(admin, member, assignment)
+        assign(admin, member, assignment)
         expect all_pages<Work>(member, "/work", limit)
           == places.filter_map(place => place.work(assignment))
         expect all_pages<Dispute>(member, "/conflicts", limit)
@@ -286,7 +278,7 @@ test "any edit has just the right warnings, and any source just the replaced fac
 
     for source in Language.all {
       assignment = Assignment { reads: [source], writes: [:de, :fr, :it, :rm] }
-      give(admin, admin, assignment)
+      assign(admin, admin, assignment)
       expect all_pages<Work>(admin, "/work", 1).first() == place.work(assignment)
     }
   })
@@ -343,7 +335,7 @@ test "someone who clears each page before asking for the next misses nothing, ev
   limit = each(1, 4)
   with_server(() => {
     admin = log_in("chief")
-    give(admin, admin, Assignment { writes: [:it] })
+    assign(admin, admin, Assignment { writes: [:it] })
     var places = add_places(admin)
     for edit place in places {
       for language in [Language.de, :it] { place.state(admin, language, []) }

@@ -5,7 +5,10 @@ import server/access_test { Customer }
 import server/request_search
 import server/scenarios { Reply, TestClient, anonymous, day, wait }
 import server/two_worlds
-import ./scenes { Directory, add_pharmacy, assign, fact, log_in, sign_up, translation, with_server }
+import ./access { Assignment }
+import ./scenes {
+  Directory, add_pharmacy, assign, fact, log_in, send_assignment, sign_up, translation, with_server,
+}
 
 with scenarios
 
@@ -57,14 +60,15 @@ test "only an admin assigns pharmacies and languages" {
   with_server(() => {
     (admin, ann) = (log_in("chief"), sign_up("ann"))
     translator = `{"reads":["rm","de"],"writes":["it"]}`
-    expect assign(ann, ann, translator).status() == 403
+    expect send_assignment(ann, ann, translator).status() == 403
     expect ann.get("/members").status() == 403
     expect ann.get("/me").json_at("writes") == "[]"
 
-    expect assign(admin, ann, translator).status() == 200
-    expect assign(admin, ann, `{"reads":["en"]}`).status() == 400
-    expect assign(admin, ann, `{"writes":["de","de"]}`).status() == 400
-    expect assign(admin, ann, `{"pharmacies":["nowhere"]}`).text_at("error") == "unknown_pharmacy"
+    expect send_assignment(admin, ann, translator).status() == 200
+    expect send_assignment(admin, ann, `{"reads":["en"]}`).status() == 400
+    expect send_assignment(admin, ann, `{"writes":["de","de"]}`).status() == 400
+    expect send_assignment(admin, ann, `{"pharmacies":["nowhere"]}`).text_at("error")
+      == "unknown_pharmacy"
     expect admin.put("/members/nobody/assignment", translator).status() == 404
     expect ann.get("/me").json_at("reads") == `["rm","de"]`
     expect admin.get("/members").json_at("items.1.writes") == `["it"]`
@@ -75,7 +79,8 @@ test "the longest list of pharmacies fits in a request" {
   with_server(() => {
     admin = log_in("chief")
     pharmacies = List.filled(2_000, add_pharmacy(admin, "Steinbock"))
-    expect assign(admin, admin, json.object().put("pharmacies", pharmacies).finish()).status()
+    expect send_assignment(admin, admin, json.object().put("pharmacies", pharmacies).finish())
+        .status()
       == 200
   })
 }
@@ -108,7 +113,7 @@ test "whatever fails, an accepted edit is kept, and a retry doesn't make a secon
 fn set_up_pharmacy(name: Str) -> Customer {
   (admin, staff) = (log_in("chief"), sign_up(name))
   pharmacy = add_pharmacy(admin, name)
-  expect assign(admin, staff, json.object().put("pharmacies", [pharmacy]).finish()).status() == 200
+  assign(admin, staff, Assignment { pharmacies: [pharmacy] })
 
   section = "/pharmacies/{pharmacy}/sections/access"
   for form in [
@@ -130,8 +135,7 @@ fn set_up_pharmacy(name: Str) -> Customer {
     expect staff.post("{section}/edits", form).status() == 201
   }
 
-  languages = `{"reads":["de","fr"],"writes":["it","rm"]}`
-  expect assign(admin, sign_up("{name}-translator"), languages).status() == 200
+  assign(admin, sign_up("{name}-translator"), Assignment { reads: [:de, :fr], writes: [:it, :rm] })
   Customer {
     people: [staff],
     staff: [admin],
@@ -155,16 +159,13 @@ test "no sequence of requests breaks a rule" (seed: request_search.Seed) {
 
 // Returns the staff of another pharmacy, a member with no assignment, and the public.
 fn outsiders(chur: Directory) -> List<TestClient> {
-  neighbor = sign_up("neighbor")
-  elsewhere = json.object().put("pharmacies", [add_pharmacy(chur.admin, "Capricorn")]).finish()
-  expect assign(chur.admin, neighbor, elsewhere).status() == 200
-  [neighbor, sign_up("stranger"), anonymous()]
+  [chur.add_neighbor(), sign_up("stranger"), anonymous()]
 }
 
 // two_worlds makes up a request for every other route.
 fn try_to_write(chur: Directory, callers: [TestClient]) {
   for caller in callers {
-    _ = caller.post("{chur.section()}/reconciliations", `{"facts":[1,2]}`)
+    _ = caller.post(chur.reconciliations(), `{"facts":[1,2]}`)
     _ = caller.post(chur.withdrawals(), scenes.withdrawal("fr", 1, [1]))
   }
 }
@@ -208,8 +209,7 @@ test "only those who may edit a section can tell who withdrew a translation, or 
     chur.make([fact("fr", 0, "Escalier"), fact("de", 0, "Rampe"), translation("it", 0, 1, [1])])
 
     // They read the language but write none, so they aren't a translator.
-    reader = sign_up("reader")
-    expect assign(chur.admin, reader, `{"reads":["it"]}`).status() == 200
+    reader = chur.add_member("reader", Assignment { reads: [:it] })
     others = outsiders(chur) + [reader]
     _ = worlds.secretly_either(
       owner: chur.staff,
@@ -230,7 +230,7 @@ test "only a member and the admins can tell what they're assigned" {
     _ = worlds.secretly(
       owner: chur.translator,
       outsiders: others,
-      () => assign(chur.admin, chur.translator, `{"reads":["it"],"writes":["rm"]}`),
+      () => send_assignment(chur.admin, chur.translator, `{"reads":["it"],"writes":["rm"]}`),
     )
     try_to_write(chur, others)
   })

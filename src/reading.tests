@@ -1,5 +1,5 @@
 import server/scenarios { anonymous }
-import ./scenes { fact, translation, with_directory, wording }
+import ./scenes { fact, id_of, translation, with_directory, wording }
 
 with scenarios
 
@@ -55,7 +55,7 @@ test "those who may edit a section see its history" {
     expect history.json_at("items.2.change")
       == `{"kind":"translation","source":"de","source_revision":2,"facts":[1]}`
     expect history.text_at("items.0.text") == "Rampe"
-    expect history.text_at("items.2.author") == chur.translator.get("/me").text_at("id")
+    expect history.text_at("items.2.author") == id_of(chur.translator)
     expect chur.staff.get(chur.edits()).body == history.body
     expect scenes.sign_up("stranger").get(chur.edits()).status() == 403
   })

@@ -2,7 +2,7 @@
 import json { Json }
 import tasks
 import server/scenarios { Reply, TestClient, anonymous, kill, start, wait }
-import ./scenes { Directory, assign, fact, with_directory, wording }
+import ./scenes { Directory, fact, id_of, refusal, with_directory, wording }
 
 with scenarios
 
@@ -21,8 +21,6 @@ fn dispute(chur: Directory, name: Str = "access") {
 
 fn naming(facts: [Int]) -> Text { json.object().put("facts", facts).finish() }
 
-fn id_of(member: TestClient) -> Text { member.get("/me").text_at("id") }
-
 test "each accepted reconciliation is listed once, and for good" {
   with_directory(chur => {
     dispute(chur)
@@ -33,7 +31,7 @@ test "each accepted reconciliation is listed once, and for good" {
     with_key = chur.staff.with_header("idempotency-key", "first")
     for _ in 0..2 { expect with_key.post(path, naming([2, 1])).status() == 204 }
     again = chur.staff.post(path, naming([2, 1]))
-    expect again.status() == 409 and again.text_at("error") == "no_conflict"
+    expect refusal(again) == "no_conflict"
     expect chur.staff.post(path, naming([1, 3, 99])).text_at("error") == "not_standing"
     expect chur.translator.post(path, naming([1, 3])).status() == 403
     expect anonymous().get(chur.section()).json_at("disputed") == "true"
@@ -66,10 +64,7 @@ test "the list has the same readers and refusals as those of edits and withdrawa
     expect chur.staff.post(chur.reconciliations(), naming([1, 2])).status() == 204
     expect items(chur.translator.get(chur.reconciliations())) == listed(chur)
 
-    neighbor = scenes.sign_up("neighbor")
-    elsewhere = json.object().put("pharmacies", [scenes.add_pharmacy(chur.admin, "Capricorn")])
-    expect assign(chur.admin, neighbor, elsewhere.finish()).status() == 200
-
+    neighbor = chur.add_neighbor()
     cases = [
       (chur.staff, "access", 200),
       (chur.translator, "access", 200),

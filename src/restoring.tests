@@ -2,8 +2,10 @@
 import json
 import tasks
 import server/scenarios { anonymous, wait }
+import ./access { Assignment }
 import ./scenes {
-  Directory, assign, fact, of_versions, restore, translation, with_directory, withdrawal, wording,
+  Directory, assign, fact, id_of, of_versions, refusal, restore, translation, with_directory,
+  withdrawal, wording,
 }
 
 with scenarios
@@ -13,7 +15,7 @@ const ramp = "Entrée avec rampe."
 // German states fact 1, French translates it (2), and a French wording fix spoils that (3).
 fn with_slip(scene: fn(Directory)) {
   with_directory(chur => {
-    translated = translation("fr", 0, 1, [1]).replace("in fr", ramp)
+    translated = translation("fr", 0, 1, [1], ramp)
     chur.make([fact("de", 0, "Eingang mit Rampe."), translated, wording("fr", 2, "asdf")])
     scene(chur)
   })
@@ -23,17 +25,6 @@ fn with_slip(scene: fn(Directory)) {
 fn reads(chur: Directory, language: Str) -> Text {
   shown = anonymous().get(chur.section())
   "{shown.int_at("versions.{language}.revision")}: {shown.text_at("versions.{language}.text")}"
-}
-
-fn refusal(reply: scenarios.Reply) -> Text {
-  expect reply.status() == 409
-  reply.text_at("error")
-}
-
-// Returns the work of someone who translates from German into French.
-fn french_work(chur: Directory) -> scenarios.Reply {
-  expect assign(chur.admin, chur.translator, `{"reads":["de"],"writes":["fr"]}`).status() == 200
-  chur.translator.get("/work")
 }
 
 test "a restore brings a text back as the next revision, and the slip stays listed" {
@@ -93,7 +84,7 @@ test "a stale version can be restored, and lacks what it did" {
     expect chur.staff.post(chur.edits(), restore("fr", 3, 2)).body
       == `{"revision":5,"current":false,"lacks":[4],"conflicts_with":[],"dropped":[],"unseen":[],"copies":[]}`
 
-    work = french_work(chur)
+    work = chur.work_between(:de, :fr)
     expect work.int_at("items.0.tasks.0.base") == 5 and work.text_at("items.0.tasks.0.text") == ramp
     expect work.int_at("items.0.tasks.0.lacks.size") == 1
     expect work.int_at("items.0.tasks.0.lacks.0.fact") == 4
@@ -133,20 +124,17 @@ test "a restore that doesn't fit is refused with its reason, and changes nothing
 
 test "only those who may reword a version restore it, and the list names them" {
   with_slip(chur => {
-    neighbor = scenes.sign_up("neighbor")
-    elsewhere = json.object().put("pharmacies", [scenes.add_pharmacy(chur.admin, "Capricorn")])
-    expect assign(chur.admin, neighbor, elsewhere.finish()).status() == 200
-    expect assign(chur.admin, chur.translator, `{"reads":["fr"],"writes":["it"]}`).status() == 200
+    neighbor = chur.add_neighbor()
+    assign(chur.admin, chur.translator, Assignment { reads: [:fr], writes: [:it] })
     for caller in [chur.translator, neighbor] {
       for from in [2, 99] {
         expect caller.post(chur.edits(), restore("fr", 3, from)).status() == 403
       }
     }
 
-    expect assign(chur.admin, chur.translator, `{"reads":["de"],"writes":["fr"]}`).status() == 200
+    assign(chur.admin, chur.translator, Assignment { reads: [:de], writes: [:fr] })
     expect chur.translator.post(chur.edits(), restore("fr", 3, 2)).int_at("revision") == 4
-    expect chur.staff.get(chur.edits()).text_at("items.3.author")
-      == chur.translator.get("/me").text_at("id")
+    expect chur.staff.get(chur.edits()).text_at("items.3.author") == id_of(chur.translator)
   })
 }
 

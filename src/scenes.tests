@@ -1,6 +1,8 @@
 // Steps that the tests of the routes share.
 import json { Json }
 import server/scenarios { Reply, TestClient, anonymous, as_user }
+import ./access { Assignment }
+import ./languages { Language }
 import ./main
 
 pub fn with_server(scene: fn()) {
@@ -21,8 +23,25 @@ pub fn add_pharmacy(admin: TestClient, name: Str) -> Text {
   admin.post("/pharmacies", form).text_at("id")
 }
 
-pub fn assign(admin: TestClient, member: TestClient, assignment: Str) -> Reply {
-  admin.put("/members/{member.get("/me").text_at("id")}/assignment", assignment)
+pub fn id_of(member: TestClient) -> Text { member.get("/me").text_at("id") }
+
+// Returns the code of a reply that has to be a 409.
+pub fn refusal(reply: Reply) -> Text {
+  expect reply.status() == 409
+  reply.text_at("error")
+}
+
+pub fn assign(admin: TestClient, member: TestClient, assignment: Assignment) {
+  form = json.object()
+    .put("pharmacies", assignment.pharmacies)
+    .put("reads", assignment.reads)
+    .put("writes", assignment.writes)
+  expect send_assignment(admin, member, form.finish()).status() == 200
+}
+
+// This is for a test of the route itself, whose caller or form may be wrong.
+pub fn send_assignment(caller: TestClient, member: TestClient, form: Str) -> Reply {
+  caller.put("/members/{id_of(member)}/assignment", form)
 }
 
 // One pharmacy, one of its staff, and a translator from German and French into Italian.
@@ -31,12 +50,23 @@ pub data Directory { admin: TestClient, staff: TestClient, translator: TestClien
 pub fn set_up_directory() -> Directory {
   (admin, staff, translator) = (log_in("chief"), sign_up("ann"), sign_up("tina"))
   pharmacy = add_pharmacy(admin, "Steinbock")
-  expect assign(admin, staff, json.object().put("pharmacies", [pharmacy]).finish()).status() == 200
-  expect assign(admin, translator, `{"reads":["de","fr"],"writes":["it"]}`).status() == 200
+  assign(admin, staff, Assignment { pharmacies: [pharmacy] })
+  assign(admin, translator, Assignment { reads: [:de, :fr], writes: [:it] })
   Directory { admin, staff, translator, pharmacy }
 }
 
 pub fn with_directory(scene: fn(Directory)) { with_server(() => scene(set_up_directory())) }
+
+pub fn Directory.add_member(self, name: Str, assignment: Assignment) -> TestClient {
+  member = sign_up(name)
+  assign(@admin, member, assignment)
+  member
+}
+
+// Adds another pharmacy, and returns one of its staff.
+pub fn Directory.add_neighbor(self, take writes: List<Language> = []) -> TestClient {
+  @add_member("neighbor", Assignment { pharmacies: [add_pharmacy(@admin, "Capricorn")], writes })
+}
 
 pub fn Directory.section(self, name: Str = "access") -> Text {
   "/pharmacies/{@pharmacy}/sections/{name}"
@@ -61,13 +91,19 @@ pub fn of_versions(chur: Directory, field: Str, name: Str = "access") -> List<Te
   ["de", "fr", "it", "rm"].map(language => shown.json_at("versions.{language}.{field}"))
 }
 
+// Gives the translator just these two languages, and returns their work.
+pub fn Directory.work_between(self, source: Language, target: Language) -> Reply {
+  assign(@admin, @translator, Assignment { reads: [source], writes: [target] })
+  @translator.get("/work")
+}
+
 data Task is Json { language: Text, lacks: List<Lacked> }
 data Lacked { fact: Int, outdated: List<Int> }
 
 // Returns the work in all four languages. "it: 4 [1]" means that Italian lacks fact 4, and has to
 // drop fact 1 for it.
 pub fn Directory.work(self) -> List<Text> {
-  expect assign(@admin, @translator, `{"writes":["de","fr","it","rm"]}`).status() == 200
+  assign(@admin, @translator, Assignment { writes: [:de, :fr, :it, :rm] })
   tasks = json.decode<List<Task>>(@translator.get("/work").json_at("items.0.tasks"))
   tasks.map(task => {
     "{task.language}: {task.lacks.map(lacked => "{lacked.fact} {lacked.outdated}").join(", ")}"
@@ -82,8 +118,14 @@ pub fn wording(language: Str, base: Int, text: Str = "reworded") -> Text {
   form("wording", language, base, text).finish()
 }
 
-pub fn translation(language: Str, base: Int, source_revision: Int, facts: List<Int>) -> Text {
-  form("translation", language, base, "in {language}")
+pub fn translation(
+  language: Str,
+  base: Int,
+  source_revision: Int,
+  facts: List<Int>,
+  text: Text? = none,
+) -> Text {
+  form("translation", language, base, text else "in {language}")
     .put("source_revision", source_revision)
     .put("facts", facts)
     .finish()

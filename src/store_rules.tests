@@ -38,7 +38,7 @@ fn add_edit(edit state: State, author: Str, language: Language, change: Change) 
 // Returns the rule that refuses a member this change, if any does. "chief" is an admin, "ann" is on
 // the staff of "chur", and "tina" writes German and Italian. Facts 1 and 2 are German, and French
 // has translated both, in revision 3.
-fn refusal(member: Str, change: fn(edit State)) -> Text? {
+fn broken_rule(member: Str, change: fn(edit State)) -> Text? {
   var before = State {}
   before.assignments.put("ann", Assignment { pharmacies: ["chur"] })
   before.assignments.put("bo", Assignment { pharmacies: ["davos"] })
@@ -46,10 +46,10 @@ fn refusal(member: Str, change: fn(edit State)) -> Text? {
   add_edit(edit before, "ann", :de, news())
   add_edit(edit before, "ann", :de, news())
   add_edit(edit before, "ann", :fr, carried(:de, 2, [1, 2]))
-  refusal_from(before, member, change)
+  broken_rule_from(before, member, change)
 }
 
-fn refusal_from(before: State, member: Str, change: fn(edit State)) -> Text? {
+fn broken_rule_from(before: State, member: Str, change: fn(edit State)) -> Text? {
   role = if member == "chief" { access.admin_role } else { 0 }
   var after = copy before, tx = saved_state.fake_tx(member, Moment.epoch(), role: role)
   change(edit after)
@@ -61,7 +61,7 @@ fn carried(source: Language, source_revision: Int, take facts: List<Int>) -> Cha
   :translation(Translation { source, source_revision, facts })
 }
 
-fn is_allowed(member: Str, change: fn(edit State)) -> Bool { refusal(member, change) is none }
+fn is_allowed(member: Str, change: fn(edit State)) -> Bool { broken_rule(member, change) is none }
 
 fn may_edit(member: Str, language: Language, change: Change) -> Bool {
   is_allowed(member, state => add_edit(edit state, member, language, change))
@@ -117,7 +117,7 @@ test "not even an admin loses or rewrites an edit" {
 }
 
 fn breaks(rule: Str, change: fn(edit State)) -> Bool {
-  refusal("chief", change) is some(broken) and broken.contains(rule)
+  broken_rule("chief", change) is some(broken) and broken.contains(rule)
 }
 
 fn is_unexplained(change: fn(edit State)) -> Bool {
@@ -223,7 +223,7 @@ test "what a version states changes only with an edit" {
   add_edit(edit other, "ann", :de, news(replaces: [1, 2]))
 
   swapped = other.sections.get(key) else panic("it was just made")
-  broken = refusal_from(before, "chief", state => state.sections.put(key, swapped))
+  broken = broken_rule_from(before, "chief", state => state.sections.put(key, swapped))
   expect broken is some(rule) and rule.contains("only by an edit or a withdrawal")
 }
 
@@ -243,7 +243,8 @@ fn settle(edit state: State, facts: [Int]) {
 }
 
 test "not even staff end a conflict without a record" {
-  broken = refusal_from(disputed_state(), each("ann", "chief"), state => settle(edit state, [2, 1]))
+  broken =
+    broken_rule_from(disputed_state(), each("ann", "chief"), state => settle(edit state, [2, 1]))
   expect broken is some(rule) and rule.contains("a conflict ends only")
 }
 
@@ -258,12 +259,12 @@ fn reconcile(edit state: State, facts: [Int], take saved: SavedReconciliation, p
 }
 
 fn staff_break(rule: Str, before: State, change: fn(edit State)) -> Bool {
-  refusal_from(before, "ann", change) is some(broken) and broken.contains(rule)
+  broken_rule_from(before, "ann", change) is some(broken) and broken.contains(rule)
 }
 
 test "only a pharmacy's staff and the admins reconcile" {
   (member, is_staff) = each(("ann", true), ("chief", true), ("stranger", false), ("", false))
-  broken = refusal_from(disputed_state(), member, state => {
+  broken = broken_rule_from(disputed_state(), member, state => {
     reconcile(edit state, [2, 1], record_of([1, 2], member))
   })
 
@@ -279,7 +280,7 @@ test "no edit clears a conflict on the side, even one that it has just started" 
   )
 
   before = disputed_state()
-  expect refusal_from(before, "ann", state => add_edit(edit state, "ann", :de, change)) is none
+  expect broken_rule_from(before, "ann", state => add_edit(edit state, "ann", :de, change)) is none
   expect staff_break("a conflict ends only", before, state => {
     add_edit(edit state, "ann", :de, change)
     settle(edit state, facts)
@@ -321,7 +322,7 @@ test "a reconciliation isn't recorded twice, rewritten, lost or undone" {
     state.reconciliations.remove(("chur", "access", 1))
   })
 
-  expect refusal_from(before, "ann", state => reconcile(edit state, [1, 3], record_of([1, 3])))
+  expect broken_rule_from(before, "ann", state => reconcile(edit state, [1, 3], record_of([1, 3])))
     is not none
 
   unsettled = disputed_state().sections.get(key) else panic("it was just made")
@@ -368,7 +369,7 @@ fn file(edit state: State, take saved: SavedWithdrawal, number: Int = 1) {
 
 test "only staff, admins, and translators who read or write a language withdraw from it" {
   member = each("chief", "ann", "reader", "writer", "tina", "bo", "stranger", "")
-  broken = refusal_from(copied_state(), member, state => {
+  broken = broken_rule_from(copied_state(), member, state => {
     saved = reopen(edit state, [1, 2], member)
     file(edit state, saved)
   })
@@ -429,7 +430,7 @@ test "a withdrawal isn't recorded twice, rewritten, lost or undone" {
   })
 
   reworded = SavedWithdrawal { ..saved, content: Withdrawal { ..saved.content, reason: "9 h" } }
-  expect refusal_from(before, "ann", state => file(edit state, reworded)) is not none
+  expect broken_rule_from(before, "ann", state => file(edit state, reworded)) is not none
 
   untouched = copied_state().sections.get(key) else panic("it was just made")
   expect staff_break("a withdrawal on record", before, state => state.sections.put(key, untouched))

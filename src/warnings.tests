@@ -44,7 +44,7 @@ test "a text that's only incomplete has nothing outdated" {
 
 test "a withdrawn text that's restored once its fact is replaced shows as outdated" {
   with_directory(chur => {
-    chur.make([fact("de", 0, "19:00"), translation("fr", 0, 1, [1]).replace("in fr", "9h")])
+    chur.make([fact("de", 0, "19:00"), translation("fr", 0, 1, [1], "9h")])
     expect chur.staff.post(chur.withdrawals(), withdrawal("fr", 2, [1])).status() == 201
     expect in_french_entry(chur, "withdrawn") == "[1]" and in_french_entry(chur, "outdated") == "[]"
 

@@ -2,8 +2,9 @@
 import json { Json }
 import tasks
 import server/scenarios { Reply, TestClient, anonymous, kill, start, wait }
+import ./access { Assignment }
 import ./scenes {
-  Directory, assign, fact, of_versions, translation, with_directory, withdrawal, wording,
+  Directory, fact, id_of, of_versions, refusal, translation, with_directory, withdrawal, wording,
 }
 
 with scenarios
@@ -25,29 +26,6 @@ fn reopened(reply: Reply) -> List<Text> {
 
 fn withdraw(chur: Directory, form: Str) -> List<Text> {
   reopened(chur.staff.post(chur.withdrawals(), form))
-}
-
-fn refusal(reply: Reply) -> Text {
-  expect reply.status() == 409
-  reply.text_at("error")
-}
-
-fn member_with(chur: Directory, name: Str, assignment: Str) -> TestClient {
-  member = scenes.sign_up(name)
-  expect assign(chur.admin, member, assignment).status() == 200
-  member
-}
-
-// Returns the work of someone who translates from one language into another.
-fn task(chur: Directory, source: Str, target: Str) -> Reply {
-  languages = json.object().put("reads", [source]).put("writes", [target]).finish()
-  expect assign(chur.admin, chur.translator, languages).status() == 200
-  chur.translator.get("/work")
-}
-
-fn neighbor(chur: Directory) -> TestClient {
-  elsewhere = [scenes.add_pharmacy(chur.admin, "Capricorn")]
-  member_with(chur, "neighbor", json.object().put("pharmacies", elsewhere).finish())
 }
 
 test "a withdrawal reopens every copy, though the source was mended, and changes no text" {
@@ -89,7 +67,7 @@ test "readers are told which texts are wrong, and translators why" {
         + `"withdrawal":{"language":"fr","reason":"19 h, pas 9 h"}}]`
     expect work.json_at("items.0.tasks.0.source")
       == `{"language":"de","revision":1,"text":"19:00","facts":[1],"outdated":[],"withdrawn":[]}`
-    expect task(chur, "fr", "it").json_at("items.0.tasks.0.source") == "null"
+    expect chur.work_between(:fr, :it).json_at("items.0.tasks.0.source") == "null"
   })
 }
 
@@ -102,13 +80,13 @@ test "a withdrawn fact is lacking for conflicts, and still stated for correction
     expect anonymous().get(chur.section()).json_at("disputed") == "false"
 
     expect chur.staff.post(chur.edits(), fact("fr", 4, "Rampe")).json_at("conflicts_with") == "[3]"
-    expect task(chur, "fr", "it").json_at("items.0.tasks.0.source")
+    expect chur.work_between(:fr, :it).json_at("items.0.tasks.0.source")
       == `{"language":"fr","revision":5,"text":"Rampe","facts":[5],"outdated":[],"withdrawn":[3]}`
 
     chur.make([fact("de", 3, "20:00", replaces: [3])])
-    expect task(chur, "fr", "it").json_at("items.0.tasks.0.source")
+    expect chur.work_between(:fr, :it).json_at("items.0.tasks.0.source")
       == `{"language":"fr","revision":5,"text":"Rampe","facts":[5],"outdated":[3],"withdrawn":[]}`
-    expect task(chur, "de", "fr").json_at("items.0.tasks.0.lacks")
+    expect chur.work_between(:de, :fr).json_at("items.0.tasks.0.lacks")
       == `[{"fact":6,"origin":"de","summary":"20:00","outdated":[3],"included_in":["de"],`
         + `"withdrawal":null}]`
   })
@@ -125,7 +103,7 @@ test "only a new translation brings a fact back, and never from a revision that 
     }
 
     expect chur.translator.post(chur.edits(), wording("it", 3)).json_at("lacks") == "[1]"
-    unchanged = translation("fr", 5, 1, [1]).replace("in fr", "reworded")
+    unchanged = translation("fr", 5, 1, [1], "reworded")
     expect chur.staff.post(chur.edits(), unchanged).body
       == `{"revision":7,"current":true,"lacks":[],"conflicts_with":[],"dropped":[],"unseen":[],"copies":[]}`
     expect of_versions(chur, "lacks") == ["[]", "[]", "[1]", "[1]"]
@@ -171,7 +149,7 @@ test "a withdrawal goes by where each version last took the fact from" {
   with_directory(chur => {
     reverse_chain(chur)
     expect withdraw(chur, withdrawal("it", 5, [1], "19, non 9")) == ["fr [1]", "it [1]"]
-    expect task(chur, "de", "fr").json_at("items.0.tasks.0.lacks.0.withdrawal")
+    expect chur.work_between(:de, :fr).json_at("items.0.tasks.0.lacks.0.withdrawal")
       == `{"language":"it","reason":"19, non 9"}`
   })
 }
@@ -185,7 +163,7 @@ test "a withdrawal goes fact by fact" {
     expect of_versions(chur, "lacks") == ["[]", "[1,2]", "[1]", "[1,2]"]
     expect of_versions(chur, "withdrawn") == ["[]", "[1,2]", "[1]", "[2]"]
 
-    romansh = task(chur, "de", "rm")
+    romansh = chur.work_between(:de, :rm)
     expect romansh.json_at("items.0.tasks.0.lacks.0.withdrawal") == "null"
     expect romansh.text_at("items.0.tasks.0.lacks.1.withdrawal.language") == "fr"
   })
@@ -208,9 +186,9 @@ test "a withdrawal that doesn't fit or isn't allowed is refused, and changes not
     for (form, code) in refused { expect refusal(chur.staff.post(path, form)) == code }
 
     outsiders = [
-      neighbor(chur),
-      member_with(chur, "german", `{"reads":["de"],"writes":["it"]}`),
-      member_with(chur, "reader", `{"reads":["fr"]}`),
+      chur.add_neighbor(),
+      chur.add_member("german", Assignment { reads: [:de], writes: [:it] }),
+      chur.add_member("reader", Assignment { reads: [:fr] }),
     ]
     unknown = [chur.withdrawals("unwritten"), "/pharmacies/nowhere/sections/access/withdrawals"]
     for caller in outsiders {
@@ -248,8 +226,8 @@ test "staff, admins, and translators who read or write the language may withdraw
     callers = [
       chur.staff,
       chur.admin,
-      member_with(chur, "reader", `{"reads":["fr"],"writes":["de"]}`),
-      member_with(chur, "writer", `{"writes":["fr"]}`),
+      chur.add_member("reader", Assignment { reads: [:fr], writes: [:de] }),
+      chur.add_member("writer", Assignment { writes: [:fr] }),
     ]
 
     for at, caller in callers {
@@ -275,8 +253,6 @@ fn items(page: Reply) -> List<Item> { json.decode_strict<List<Item>>(page.json_a
 fn listed(chur: Directory, name: Str = "access") -> List<Item> {
   items(chur.admin.get(chur.withdrawals(name)))
 }
-
-fn id_of(member: TestClient) -> Text { member.get("/me").text_at("id") }
 
 test "a withdrawal is listed once, and for good" {
   with_directory(chur => {
@@ -308,7 +284,7 @@ test "a withdrawal is listed once, and for good" {
     kill()
     start([])
     expect listed(chur) == [item]
-    expect neighbor(chur).get(path).status() == 403 and anonymous().get(path).status() == 401
+    expect chur.add_neighbor().get(path).status() == 403 and anonymous().get(path).status() == 401
   })
 }
 

@@ -21,9 +21,7 @@ test "a translator sees work at once, and a source as soon as they can read one"
     expect chur.staff.get("/work").json_at("items") == "[]"
 
     // Nothing has come back to Romansh.
-    expect assign(chur.admin, chur.translator, `{"reads":["it"],"writes":["rm","de","fr"]}`)
-        .status()
-      == 200
+    assign(chur.admin, chur.translator, Assignment { reads: [:it], writes: [:rm, :de, :fr] })
     left = chur.translator.get("/work")
     expect left.int_at("items.0.tasks.size") == 1
       and left.text_at("items.0.tasks.0.language") == "fr"
@@ -68,7 +66,7 @@ test "a conflict is listed for those who can settle it, until they do" {
 
     expect chur.translator.get("/conflicts").json_at("items") == "[]"
     expect chur.translator.get("/work").json_at("items.0.disputed") == "true"
-    expect chur.staff.post("{chur.section()}/reconciliations", `{"facts":[2,1]}`).status() == 204
+    expect chur.staff.post(chur.reconciliations(), `{"facts":[2,1]}`).status() == 204
     expect chur.staff.get("/conflicts").json_at("items") == "[]"
   })
 }
