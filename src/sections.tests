@@ -1,4 +1,4 @@
-import ./edits { carry, make, state_fact }
+import ./section_helpers { carry, make, state_fact }
 
 fn current(section: Section) -> List<Language> {
   Language.all.filter(language => section.is_current(language))

@@ -1,4 +1,4 @@
-import ./edits { carry, state_fact }
+import ./section_helpers { carry, state_fact }
 
 test "there's no source until a language that the translator reads has the fact" {
   var section = Section()

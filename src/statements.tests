@@ -1,4 +1,4 @@
-import ./edits { carry, state_fact }
+import ./section_helpers { carry, state_fact }
 import ./sections { Section }
 
 test "a long chain of corrections keeps only the facts that some version states" {

@@ -1,4 +1,4 @@
-import ./edits { carry, make, state_fact }
+import ./section_helpers { carry, make, state_fact }
 
 // A section, with the provenance of its translations, which a server would find in its history.
 data Traced { section: Section = Section(), provenance: Provenance = Map() }
