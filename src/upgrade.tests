@@ -1,3 +1,5 @@
+// Data that earlier releases saved. test/README.md says which commit each release is, and how to
+// make another such folder.
 import json
 import server/saved_state
 import server/scenarios { anonymous, becomes_true, kill, start }
@@ -19,7 +21,7 @@ with scenarios
 //   7. French replaces fact 3 again, which would be refused today.
 // Facts 5 and 6 were then reconciled. That release had French drop fact 3 for fact 5, and Italian
 // drop nothing for 6 or 7.
-const old_data = embed "../test/old-data/"
+const first_release_corrections = embed "../test/first-release-corrections/"
 
 // Runs the scene with such a folder, before any server has started on it.
 fn with_data(files: [(Str, [u8])], scene: fn()) {
@@ -35,7 +37,7 @@ fn old_directory() -> Directory {
 }
 
 test "whatever fails at the first start, an old section's work is right" {
-  with_data(old_data, () => {
+  with_data(first_release_corrections, () => {
     simulate(() => start([]))
     expect becomes_true(1m, () => anonymous().get("/healthz").end is :status(200))
     start([])  // A fault may have kept the admin from being added, which only logs a warning.
@@ -45,7 +47,7 @@ test "whatever fails at the first start, an old section's work is right" {
 }
 
 test "an old section keeps its conflicts and its history, and takes new edits" {
-  with_data(old_data, () => {
+  with_data(first_release_corrections, () => {
     start([])
     chur = old_directory()
     shown = chur.staff.get(chur.section())
@@ -70,10 +72,10 @@ test "an old section keeps its conflicts and its history, and takes new edits" {
 //   1. German states a fact, 2. Italian translates it, and 3. Italian replaces it.
 //   4. German adds a fact, and 5. so does French.
 // Facts 3 and 4 were then reconciled.
-const second_release_data = embed "../test/second-release/"
+const second_release_reconciled = embed "../test/second-release-reconciled/"
 
 test "a conflict that was reconciled off the record stays settled, and isn't listed" {
-  with_data(second_release_data, () => {
+  with_data(second_release_reconciled, () => {
     start([])
     chur = old_directory()
     shown = anonymous().get(chur.section())
@@ -170,7 +172,7 @@ test "an old text is restored as it was, though it would be refused as blank tod
 }
 
 test "an old text isn't restored if it states a fact that its version has dropped" {
-  with_data(old_data, () => {
+  with_data(first_release_corrections, () => {
     start([])
     chur = old_directory()
     chur.make([fact("rm", 0, "22:00", replaces: [5, 6, 7])])
@@ -216,11 +218,11 @@ test "an earlier release's edits give the same warnings, and a new admin outrank
 
 // The first release wrote this folder. It has two pharmacies with 30 sections each, of up to
 // 2 KB. In each, Italian states one to five facts, and German then replaces them all.
-const many_old_sections = embed "../test/many-old-sections/"
+const first_release_many_sections = embed "../test/first-release-many-sections/"
 
 // A small limit on a change stands in for large sections.
 fn expect_upgrade_within(max_change_bytes: store.ChangeSize) {
-  scenarios.run(main.main, autostart: false, files: many_old_sections, () => {
+  scenarios.run(main.main, autostart: false, files: first_release_many_sections, () => {
     with saved_state.Store = database.open_in(".", saved_state.Options { max_change_bytes }) {
       fill_in_statements()
 
