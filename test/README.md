@@ -6,7 +6,7 @@ Each subfolder is a data folder that a real build of an earlier release wrote, a
 
 ## The releases
 
-A release here is a layout of the stored data, and each has its file in saved/. This table gives the last commit of each before the next ticket changed the program.
+A release here means the builds that wrote one layout of the stored data, and each layout has its file in saved/. To get a release, build the commit in this table.
 
 | Release | Commit | Its file in saved/ | What it began to store |
 |-|-|-|-|
