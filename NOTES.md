@@ -18,26 +18,32 @@
 15. A directory that has an admin always keeps one. Nobody removes another's account but an admin who outranks them, and a removed account can do nothing.
 
 ## Other rules that a user would notice
-- A fact stands until a later fact names it as replaced. Taking a fact back is itself a new fact, since the texts that state it have to change.
-- A version that includes both sides of a conflict is current, and its section is `disputed`.
-- Anyone may read and sign up, and an account can change nothing until an admin gives it pharmacies or languages.
-- An edit is trusted to be what it declares, so a new fact that's sent as a wording fix goes untracked.
+
+### Facts and translations
+- Taking a fact back is itself a new fact, since the texts that state it have to change.
 - A replaced fact can't be translated any more, even by someone who had already begun.
 - Staff may replace a fact that no longer stands only if their own version still states it, and otherwise get `not_standing`. The corrections are then in conflict.
-- Staff may replace a standing fact that their own version lacks, as when they settle a conflict. The reply's `dropped` says what has to go from their text, and the version doesn't wait for that to count as current.
-- A withdrawal isn't an edit, so it has no revision and isn't in the list of edits. It changes no text, no conflict and nothing that a version still states, and can't be undone.
-- A withdrawn fact is lacking like any other, until a new translation brings it back to that one version. So it's `unseen` if that version replaces it. No revision that lost it can be its source again.
-- A withdrawal whose facts are wrong in several ways gets `not_standing` before `not_translated`, whatever their order.
-- A restore changes nothing about what its version includes, lacks or still states, whatever its `dropped` is. It may go back past a fact that has since been replaced or withdrawn, and readers and translators are still warned of that fact, though the text no longer has it.
-- A copy is named by every restore that undoes the text it came from, until its fact is withdrawn or replaced. Rewording the copy doesn't end that.
-- Whether a restore gets `facts_changed` goes by what the edits declared, and not by their words. So it's refused even if a later translation left the text as it was, and that later revision can be restored instead.
-- Translating both sides of a conflict into one text doesn't settle it.
-- A conflict is listed once, at the later of its two facts. A reconciliation isn't an edit, so it has no revision and isn't in the list of edits. It can't be undone.
+- A version doesn't wait for its `dropped` facts to be taken out of its text to count as current.
 - An edit may leave the text as it was, as when it already says what a fact does.
 - A stale text stays public, marked as not current. An entry that has no sections counts as current.
+
+### Conflicts, withdrawals and restores
+- Translating both sides of a conflict into one text doesn't settle it. That version is current, and its section is `disputed`.
+- A conflict is listed once, at the later of its two facts.
+- Neither a reconciliation nor a withdrawal is an edit, so it has no revision and isn't in the list of edits. Neither can be undone.
+- A withdrawal changes no conflict. A withdrawn fact is lacking like any other, until a new translation brings it back to that one version. So it's `unseen` if that version replaces it.
+- A withdrawal whose facts are wrong in several ways gets `not_standing` before `not_translated`, whatever their order.
+- A restore may go back past a fact that has since been replaced or withdrawn. Readers and translators are still warned of that fact, though the text no longer has it.
+- A copy is named by every restore that undoes the text it came from, until its fact is withdrawn or replaced. Rewording the copy doesn't end that.
+- Whether a restore gets `facts_changed` goes by what the edits declared, and not by their words. So it's refused even if a later translation left the text as it was.
+
+### Members
 - A translator works for every pharmacy, and may reword an original in a language that they write. Writing a language doesn't count as reading it.
-- Pharmacies and sections are never deleted or retired, so a closure is stated as a fact. The edits, reconciliations and withdrawals of a member who leaves or is removed stay, under their id. Their name isn't kept, and anyone may sign up with it.
+- The edits, reconciliations and withdrawals of a member who leaves or is removed stay, under their id. Their name isn't kept, and anyone may sign up with it.
 - Ten minutes after logging in, deleting one's own account takes its password. That's checked before whether they're the last admin. Removing someone else takes no password.
 - Someone who may not make an edit gets 403, whether or not it fits the section. A malformed one gets 400 first, and an unknown pharmacy 404.
+
+### Limits
+- Pharmacies and sections are never deleted or retired, so a closure is stated as a fact.
 - A text has up to 10,000 characters, even as a translation, and a summary, a reason, a name or an address up to 500. None may be blank, or have only invisible characters, though one that was saved that way stays, and can be restored. A symbol counts as text, even if it looks blank. A section's name has 1 to 64 of `a-z`, `0-9` and `-`.
-- A pharmacy has up to 50 sections, a section up to 200 standing facts, and a member up to 2,000 pharmacies. A full section still takes a fact that replaces a standing one.
+- A section has up to 200 standing facts, and a member up to 2,000 pharmacies. A full section still takes a fact that replaces a standing one.
