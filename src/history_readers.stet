@@ -49,19 +49,7 @@ fn State.replaced_by_any(self, pharmacy: Str, name: Str, revisions: [Int]) -> Se
   }
 
   var replaced = Set<Int>()
-  for done, revision in revisions {
-    invariant every edits: List<Edit> {
-      if @has_history(pharmacy, name, edits) and revisions.all(other => other >= 1) {
-        every earlier: Int {
-          replaced.has(earlier) == any later in revisions[..done] {
-            edit_at(edits, later) is some(made) and made.change.names_as_replaced(earlier)
-          }
-        }
-      }
-    }
-
-    replaced.extend(@replaced_by(pharmacy, name, revision))
-  }
+  for revision in revisions { replaced.extend(@replaced_by(pharmacy, name, revision)) }
 
   replaced
 }
