@@ -52,6 +52,14 @@ pub inline fn apply_written(edit section: Section, new: Edit) -> Outcome {
   stated = section.statements.stated_by(new.language)
   unseen = unseen_by(section, new)
   apply_for_store(edit section, new)
+
+  // A version goes on stating each fact that still stands.
+  prove if (old section).is_consistent() {
+    every number in stated {
+      if section.facts.has(number) { section.statements.states(new.language, number) }
+    }
+  }
+
   Outcome {
     revision: section.last_edit,
     current: section.is_current(new.language),
@@ -108,6 +116,17 @@ inline fn apply_for_store(edit section: Section, new: Edit) {
 
 // Returns the standing facts that this edit would end, and that its version lacks.
 fn unseen_by(section: Section, new: Edit) -> List<UnseenFact> {
+  claim every number: Int {
+    result.any(ended => ended.fact == number)
+      == (section.lacks(new.language, number) and new.change.names_as_replaced(number))
+  }
+
+  claim every ended in result {
+    section.facts.get(ended.fact) is some(fact)
+      and ended.origin == fact.origin
+      and ended.summary == fact.summary
+  }
+
   :fact(added) = new.change else return []
   section.lacking(new.language).filter(number => added.replaces.has(number)).map(number => {
     fact = section.facts[number]
